@@ -1,0 +1,77 @@
+// Reads a planner's list, which has a line such as `crew AI101 AI102 165 1` for each dependency.
+import unicode
+import ./network { Count, Dependency, Flight, Kind, Network, max_total }
+
+pub table Mistake | message: Str {
+  not_text        | "the line isn't UTF-8 text"
+  wrong_columns   | "expected five columns: KIND FROM TO MINUTES BACK"
+  unknown_kind    | "KIND must be aircraft, crew or passengers"
+  hidden_in_name  | "a flight's name has a control character or an invisible one"
+  bad_minutes     | "MINUTES must be a whole number from 0 to 10^18"
+  bad_back        | "BACK must be a whole number from 0 to 10^18"
+  total_too_large | "the MINUTES or BACK column adds up to more than 10^18"
+}
+
+pub type Error = empty | on_line(line: Size, mistake: Mistake)
+
+// Flights are numbered in the order in which they're first named.
+pub fn parse(input: [u8]) -> Network {
+  var reader = Reader {}
+  without_mark = input.strip_prefix("\u{feff}") else input
+  for index, line in without_mark.split('\n').list() {
+    reader.add_line(index + 1, line) catch mistake { fail Error.on_line(index + 1, mistake) }
+  }
+
+  if reader.dependencies.is_empty() { fail Error.empty }
+  Network { flights: reader.flights, dependencies: reader.dependencies }
+}
+
+type Reader {
+  flights: List<Text> = [],
+  flights_by_key: Map<Text, Flight> = Map(),
+  dependencies: List<Dependency> = [],
+  total_minutes: Int = 0,
+  total_back: Int = 0,
+}
+
+fn Reader.add_line(edit self, line: Size, bytes: [u8]) {
+  (before_comment, _) = bytes.cut('#')
+  text = before_comment.utf8() else fail Mistake.not_text
+  words = unicode.words(text)
+  if words.is_empty() { return }
+
+  [kind_word, from_name, to_name, minutes_word, back_word] = words else fail Mistake.wrong_columns
+  kind = Kind.from_name(kind_word.lower_ascii()) else fail Mistake.unknown_kind
+  from = @flight_named(from_name)
+  to = @flight_named(to_name)
+  minutes = parse_count(minutes_word) else fail Mistake.bad_minutes
+  back = parse_count(back_word) else fail Mistake.bad_back
+
+  @total_minutes += minutes
+  @total_back += back
+  if @total_minutes > max_total or @total_back > max_total { fail Mistake.total_too_large }
+  @dependencies.push(Dependency { line, kind, from, to, minutes, back })
+}
+
+// Two spellings of one flight would silently break its circuit and give too short a period. So
+// case is ignored, and characters that the planner can't see are refused.
+fn Reader.flight_named(edit self, name: Str) -> Flight {
+  if name.char_list().any(is_hidden) { fail Mistake.hidden_in_name }
+  key = unicode.name_key(name)
+  if @flights_by_key.get(key) is some(known) { return known }
+
+  flight = @flights.size
+  @flights.push(name)
+  @flights_by_key[key] = flight
+  flight
+}
+
+// The joiners U+200C and U+200D are allowed, since Indian scripts spell words with them.
+fn is_hidden(character: Char) -> Bool {
+  character.is_unsafe_to_print() or character is '\u{ad}' | '\u{200b}' | '\u{2060}' | '\u{feff}'
+}
+
+fn parse_count(word: Str) -> Count? {
+  number = try word.parse_digits(10)
+  if number <= max_total { number } else { none }
+}

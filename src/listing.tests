@@ -1,0 +1,45 @@
+test "reads dependencies, and skips comments and blank lines" {
+  expect parse("# shuttle\n\naircraft out home 160 0  # turn\n\tCrew home out 175 2") == Network {
+    flights: ["out", "home"],
+    dependencies: [
+      Dependency { line: 3, kind: :aircraft, from: 0, to: 1, minutes: 160, back: 0 },
+      Dependency { line: 4, kind: :crew, from: 1, to: 0, minutes: 175, back: 2 },
+    ],
+  }
+}
+
+test "accepts a byte-order mark, CR LF and no-break spaces" {
+  expect parse("\u{feff}crew a\u{a0}b 1 0\r\n\r\n") == parse("crew a b 1 0")
+}
+
+test "a flight keeps its first spelling, whatever its case later" {
+  expect parse("crew AI101 दिल्ली 1 0\ncrew दिल्ली ai101 1 1").flights == ["AI101", "दिल्ली"]
+}
+
+test "refuses a list with no dependencies" {
+  expect parse(each("", "\n", "# nothing yet\n")) fails :empty
+}
+
+test "names the line of each mistake" {
+  expect parse("crew a b 1 0\ncrew a b 1") fails :on_line(2, :wrong_columns)
+  expect parse("crew AI 101 b 1 0") fails :on_line(1, :wrong_columns)
+  expect parse("cargo a b 1 0") fails :on_line(1, :unknown_kind)
+  expect parse([0xff]) fails :on_line(1, :not_text)
+}
+
+test "refuses a name with a character that can't be seen" {
+  hidden = each("\u{1b}", "\u{200b}", "\u{202e}")
+  expect parse("crew a b{hidden} 1 0") fails :on_line(1, :hidden_in_name)
+}
+
+test "refuses a number that isn't whole, or is out of range" {
+  word = each("-1", "1.5", "1:30", "ten", "1000000000000000001", "99999999999999999999")
+  expect parse("crew a b {word} 0") fails :on_line(1, :bad_minutes)
+  expect parse("crew a b 0 {word}") fails :on_line(1, :bad_back)
+}
+
+test "each column may add up to 10^18, and no more" {
+  largest = "crew a b 1000000000000000000 1000000000000000000\n"
+  expect parse("{largest}crew b a 0 0").dependencies.size == 2
+  expect parse("{largest}crew b a {each("1 0", "0 1")}") fails :on_line(2, :total_too_large)
+}
