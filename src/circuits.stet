@@ -1,0 +1,63 @@
+// Circuits of dependencies: what one is, and whether a network has any.
+import graph
+import ./network { Dependency }
+
+// Each step starts at the flight where the one before it ended.
+pub spec fn is_chain(steps: [Dependency]) -> Bool {
+  every i in 1..steps.size { steps[i - 1].to == steps[i].from }
+}
+
+// The steps are among `dependencies`, and lead back to the flight where they began.
+pub spec fn is_circuit(dependencies: [Dependency], steps: [Dependency]) -> Bool {
+  steps.size > 0
+    and is_chain(steps)
+    and steps[steps.size - 1].to == steps[0].from
+    and every step in steps { dependencies.has(step) }
+}
+
+// Returns the dependencies at these positions, and panics unless they form a circuit.
+pub fn checked_circuit(dependencies: [Dependency], positions: [Size]) -> List<Dependency> {
+  claim is_circuit(dependencies, result)
+
+  steps = positions.map(position => dependencies[position])
+  if not joins_up(steps) { panic("a circuit doesn't join up") }
+  steps
+}
+
+fn joins_up(steps: [Dependency]) -> Bool {
+  for i in 1..steps.size {
+    if steps[i - 1].to != steps[i].from { return false }
+  }
+
+  steps.size > 0 and steps[steps.size - 1].to == steps[0].from
+}
+
+pub type Order =
+  | sorted(List<Dependency>)    // Those that lead to a flight come before those that leave it.
+  | circular(List<Dependency>)  // This circuit rules out any such order.
+
+pub fn sort(flight_count: Size, dependencies: [Dependency]) -> Order {
+  claim if result is :circular(steps) { is_circuit(dependencies, steps) }
+
+  links = graph.Graph.from_edges(flight_count, dependencies.map(ends))
+    else panic("a dependency names an unknown flight, or there are over 2^30")
+  last_first = links.reverse_toposort() catch cycle {
+    return :circular(checked_circuit(dependencies, positions_around(dependencies, cycle.nodes)))
+  }
+
+  var ranks = List.filled(flight_count, 0)
+  for rank, flight in last_first.reversed() { ranks[flight] = rank }
+  :sorted(dependencies.sorted_by(dependency => ranks[dependency.from]))
+}
+
+// For each flight, finds the first dependency that leads from it to the next.
+fn positions_around(dependencies: [Dependency], flights: [u32]) -> List<Size> {
+  var positions = Map<(Int, Int), Size>()
+  for position, dependency in reverse dependencies { positions[ends(dependency)] = position }
+  List.filled_by(flights.size, i => {
+    positions.get((Int(flights[i]), Int(flights[(i + 1) % flights.size])))
+      else panic("each step of a cycle is a dependency")
+  })
+}
+
+fn ends(dependency: Dependency) -> (Int, Int) { (dependency.from, dependency.to) }
