@@ -1,0 +1,22 @@
+// A number of minutes for each repetition, as an exact fraction.
+import ./network { Count }
+
+pub type Positive = Int where it >= 1
+
+pub data Ratio { minutes: Count, repetitions: Positive }
+
+pub fn Ratio.exceeds(self, other: Ratio) -> Bool {
+  i128(@minutes) * other.repetitions > i128(other.minutes) * @repetitions
+}
+
+pub fn Ratio.in_lowest_terms(self) -> Ratio {
+  divisor = @minutes.gcd(@repetitions)
+  Ratio { minutes: @minutes / divisor, repetitions: @repetitions / divisor }
+}
+
+test "tells apart ratios that floats can't" {
+  huge = 1_000_000_000_000_000_000
+  larger = Ratio { minutes: huge - 1, repetitions: huge }
+  smaller = Ratio { minutes: huge - 2, repetitions: huge - 1 }
+  expect larger.exceeds(smaller) and not smaller.exceeds(larger) and not larger.exceeds(larger)
+}
