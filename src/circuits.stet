@@ -1,6 +1,5 @@
 // Circuits of dependencies: what one is, and whether a network has any.
-import graph
-import ./network { Dependency }
+import ./network { Dependency, Flight, links }
 
 // Each step starts at the flight where the one before it ended.
 pub spec fn is_chain(steps: [Dependency]) -> Bool {
@@ -33,31 +32,25 @@ fn joins_up(steps: [Dependency]) -> Bool {
 }
 
 pub type Order =
-  | sorted(List<Dependency>)    // Those that lead to a flight come before those that leave it.
+  | sorted(List<Flight>)        // Each flight comes after those that it waits for.
   | circular(List<Dependency>)  // This circuit rules out any such order.
 
 pub fn sort(flight_count: Size, dependencies: [Dependency]) -> Order {
   claim if result is :circular(steps) { is_circuit(dependencies, steps) }
 
-  links = graph.Graph.from_edges(flight_count, dependencies.map(ends))
-    else panic("a dependency names an unknown flight, or there are over 2^30")
-  last_first = links.reverse_toposort() catch cycle {
+  last_first = links(flight_count, dependencies).graph.reverse_toposort() catch cycle {
     return :circular(checked_circuit(dependencies, positions_around(dependencies, cycle.nodes)))
   }
 
-  var ranks = List.filled(flight_count, 0)
-  for rank, flight in last_first.reversed() { ranks[flight] = rank }
-  :sorted(dependencies.sorted_by(dependency => ranks[dependency.from]))
+  :sorted(last_first.reversed().map(flight => Flight(flight)))
 }
 
 // For each flight, finds the first dependency that leads from it to the next.
 fn positions_around(dependencies: [Dependency], flights: [u32]) -> List<Size> {
   var positions = Map<(Int, Int), Size>()
-  for position, dependency in reverse dependencies { positions[ends(dependency)] = position }
+  for position, d in reverse dependencies { positions[(d.from, d.to)] = position }
   List.filled_by(flights.size, i => {
     positions.get((Int(flights[i]), Int(flights[(i + 1) % flights.size])))
       else panic("each step of a cycle is a dependency")
   })
 }
-
-fn ends(dependency: Dependency) -> (Int, Int) { (dependency.from, dependency.to) }

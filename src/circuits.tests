@@ -2,15 +2,15 @@ import ./listing { parse }
 import ./model
 import ./samples { Links, lines_of, network_of }
 
-test "sorts the dependencies exactly when they have no circuit" (links: Links) {
+test "sorts the flights exactly when there is no circuit" (links: Links) {
   network = network_of(links)
   circuits = model.all_circuits(network)
   match sort(network.flights.size, network.dependencies) {
     :circular(steps) => { expect circuits.has(steps) }
     :sorted(order) => {
       expect circuits.is_empty()
-      expect order.sorted_by(d => d.line) == network.dependencies
-      for i, step in order { expect not order[i..].any(later => later.to == step.from) }
+      expect order.sorted() == [0, 1, 2, 3, 4]
+      for d in network.dependencies { expect (try order.find(d.from)) < (try order.find(d.to)) }
     }
   }
 }

@@ -16,3 +16,31 @@ pub fn all_circuits(network: Network) -> List<List<Dependency>> {
 
   found
 }
+
+pub fn is_impossible(network: Network) -> Bool {
+  within_one_repetition = network.dependencies.filter(d => d.back == 0)
+  not all_circuits(Network { ..network, dependencies: within_one_repetition }).is_empty()
+}
+
+// The minutes and repetitions of a circuit with the greatest ratio. Every circuit must reach back.
+pub fn greatest_ratio(network: Network) -> (Int, Int)? {
+  totals = all_circuits(network).map(steps => {
+    (steps.sum(step => step.minutes), steps.sum(step => step.back))
+  })
+
+  totals.first_where(best => totals.all(other => other.0 * best.1 <= best.0 * other.1))
+}
+
+// Starts every flight at 0, and delays flights until none leaves too soon. The period is
+// `minutes / repetitions`, and the times are multiplied by `repetitions`.
+pub fn earliest_departures(network: Network, minutes: Int, repetitions: Int) -> List<Int> {
+  var times = List.filled(network.flights.size, 0)
+  loop {
+    before = copy times
+    for d in network.dependencies {
+      times[d.to] = max(times[d.to], times[d.from] - d.back * minutes + d.minutes * repetitions)
+    }
+
+    if times == before { return times }
+  }
+}

@@ -1,4 +1,5 @@
 // Flights, and the dependencies between them.
+import graph
 
 // The most that a list's minutes, or its repetitions, may add up to. It keeps every total within
 // an Int, and every product of two totals within an i128.
@@ -23,3 +24,9 @@ pub data Dependency {
 }
 
 pub data Network { flights: List<Text>, dependencies: List<Dependency> }
+
+// A graph with a node for each flight, in which an edge's number is its dependency's position.
+pub fn links(flight_count: Size, dependencies: [Dependency]) -> graph.Network {
+  graph.Network.from_edges(flight_count, dependencies.map(d => (Int(d.from), Int(d.to))))
+    else panic("a dependency names an unknown flight, or there are over 2^30")
+}

@@ -1,4 +1,6 @@
 // Networks for the tests.
+import random
+import ./model
 import ./network { Dependency, Kind, Network }
 
 // With few flights and small numbers, generated circuits often overlap and tie.
@@ -19,3 +21,24 @@ pub fn network_of(links: [Link]) -> Network {
 }
 
 pub fn lines_of(dependencies: [Dependency]) -> List<Int> { dependencies.map(d => Int(d.line)) }
+
+// Makes a link reach back if it would otherwise close a circle within one repetition.
+pub fn workable_network_of(links: [Link]) -> Network {
+  var kept = List<Link>()
+  for link in links {
+    closes_circle = model.is_impossible(network_of(kept + [link]))
+    kept.push(if closes_circle { Link { ..link, back: 1 } } else { link })
+  }
+
+  network_of(kept)
+}
+
+pub fn random_links(edit rng: random.Rng) -> List<Link> {
+  List.filled_by(10, _ => Link {
+    kind: Kind.all[rng.below(3)],
+    from: rng.below(5),
+    to: rng.below(5),
+    minutes: rng.below(13),
+    back: rng.below(4),
+  })
+}
