@@ -1,0 +1,73 @@
+// Solves a network. The search proposes an answer, and it's only returned once it has been checked.
+import ./circuits { is_circuit }
+import ./network { Dependency, Network }
+import ./search
+import ./timetable { Timetable }
+
+pub type Outcome =
+  | impossible(List<Dependency>)  // These wait on each other within one repetition.
+  | workable(Solution)
+
+// A network with no circuit has no critical one, and its period is 0.
+pub data Solution { timetable: Timetable, critical: List<Dependency>? }
+
+// The period equals the circuit's minutes divided by its repetitions.
+pub spec fn sets_period(circuit: [Dependency], timetable: Timetable) -> Bool {
+  minutes = circuit.sum(step => step.minutes)
+  repetitions = circuit.sum(step => step.back)
+  repetitions > 0 and timetable.period * repetitions == minutes * timetable.ticks_per_minute
+}
+
+pub spec fn Solution.solves(self, dependencies: [Dependency]) -> Bool {
+  is_tight = match @critical {
+    some(circuit) => is_circuit(dependencies, circuit) and sets_period(circuit, @timetable)
+    none => @timetable.period == 0
+  }
+
+  is_tight and every dependency in dependencies { @timetable.satisfies(dependency) }
+}
+
+// A circle of flights that wait on each other within one repetition.
+pub spec fn is_deadlock(dependencies: [Dependency], steps: [Dependency]) -> Bool {
+  is_circuit(dependencies, steps) and every step in steps { step.back == 0 }
+}
+
+pub fn solve(network: Network) -> Outcome {
+  claim if result is :workable(solution) { solution.solves(network.dependencies) }
+  claim if result is :impossible(circle) { is_deadlock(network.dependencies, circle) }
+
+  immediate = network.dependencies.filter(dependency => dependency.back == 0)
+  match circuits.sort(network.flights.size, immediate) {
+    :circular(circle) => :impossible(circle)
+    :sorted(order) => :workable(checked(network, search.propose(network.dependencies, order)))
+  }
+}
+
+fn checked(network: Network, take proposal: search.Proposal) -> Solution {
+  claim result.solves(network.dependencies)
+
+  timetable = Timetable {
+    ticks_per_minute: proposal.period.repetitions,
+    period: proposal.period.minutes,
+    departures: proposal.departures,
+  }
+
+  if not timetable.satisfies_all(network.dependencies) { panic("a dependency isn't met") }
+
+  positions = proposal.circuit else {
+    if timetable.period != 0 { panic("no circuit accounts for the period") }
+    return Solution { timetable, critical: none }
+  }
+
+  critical = circuits.checked_circuit(network.dependencies, positions)
+  if not has_ratio_of(timetable, critical) { panic("the period isn't its circuit's ratio") }
+  Solution { timetable, critical }
+}
+
+fn has_ratio_of(timetable: Timetable, circuit: [Dependency]) -> Bool {
+  claim result == sets_period(circuit, timetable)
+
+  minutes = i128(circuit.sum(step => step.minutes))
+  repetitions = i128(circuit.sum(step => step.back))
+  repetitions > 0 and timetable.period * repetitions == minutes * timetable.ticks_per_minute
+}

@@ -1,0 +1,39 @@
+import ./listing { parse }
+import ./model
+import ./samples { Links, lines_of, network_of }
+
+fn solution_of(list: Str) -> Solution {
+  :workable(solution) = solve(parse(list)) else panic("it's impossible")
+  solution
+}
+
+test "a network is impossible exactly when the model says so" (sample: Links) {
+  network = network_of(sample)
+  expect (solve(network) is :impossible(_)) == model.is_impossible(network)
+}
+
+test "two aircraft share a round trip of 345 minutes" {
+  Solution { timetable, critical } = solution_of("aircraft a b 170 0\naircraft b a 175 2")
+  expect timetable == Timetable { ticks_per_minute: 2, period: 345, departures: [0, 340] }
+  expect lines_of(try critical) == [1, 2]
+}
+
+test "a circle within one repetition is impossible, even if it takes no time" {
+  minutes = each(0, 30)
+  outcome = solve(parse("crew a b 90 1\ncrew a b {minutes} 0\ncrew b a {minutes} 0"))
+  expect outcome is :impossible(circle) and lines_of(circle).sorted() == [2, 3]
+}
+
+test "a flight can't wait for itself" { expect solve(parse("crew a a 5 0")) is :impossible([_]) }
+
+test "nothing limits a network with no circuit" {
+  expect solution_of("crew a b 40 0\ncrew b c 50 1") == Solution {
+    timetable: Timetable { ticks_per_minute: 1, period: 0, departures: [0, 40, 90] },
+    critical: none,
+  }
+}
+
+test "a circuit that takes no time is still the critical one" {
+  solution = solution_of("crew a b 0 0\ncrew b a 0 3")
+  expect solution.timetable.period == 0 and solution.critical is some([_, _])
+}

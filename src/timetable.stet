@@ -1,0 +1,60 @@
+// A repeating timetable, and what it means for one to work.
+import ./network { Count, Dependency, Flight }
+import ./ratio { Positive }
+
+// Times are counted in ticks, which are small enough to make every time a whole number.
+pub data Timetable {
+  ticks_per_minute: Positive,
+  period: Count,
+  departures: List<i128>,  // When each flight leaves in repetition 0.
+}
+
+pub spec fn Timetable.departure(self, flight: Flight, repetition: Int) -> Int {
+  (@departures.get(flight) else 0) + repetition * @period
+}
+
+// The earliest that a dependency lets its flight leave, in this repetition.
+pub spec fn Timetable.ready(self, dependency: Dependency, repetition: Int) -> Int {
+  @departure(dependency.from, repetition - dependency.back) + dependency.minutes * @ticks_per_minute
+}
+
+pub spec fn Timetable.satisfies(self, dependency: Dependency) -> Bool {
+  dependency.from < @departures.size
+    and dependency.to < @departures.size
+    and every repetition: Int {
+      @departure(dependency.to, repetition) >= @ready(dependency, repetition)
+    }
+}
+
+// The ticks that a connection has to spare, which are the same in every repetition.
+pub fn Timetable.slack(self, dependency: Dependency) -> i128 {
+  require dependency.from < @departures.size, dependency.to < @departures.size
+
+  claim every repetition: Int {
+    result == @departure(dependency.to, repetition) - @ready(dependency, repetition)
+  }
+
+  claim (result >= 0) == @satisfies(dependency)
+
+  gap = @departures[dependency.to] - @departures[dependency.from]
+  needed = i128(dependency.minutes) * @ticks_per_minute - i128(dependency.back) * @period
+  gap - needed
+}
+
+pub fn Timetable.satisfies_all(self, dependencies: [Dependency]) -> Bool {
+  claim result == every dependency in dependencies { @satisfies(dependency) }
+
+  for dependency in dependencies {
+    if @slack(dependency) < 0 { return false }
+  }
+
+  true
+}
+
+test "a connection's slack counts the repetitions that it reaches back" {
+  timetable = Timetable { ticks_per_minute: 2, period: 345, departures: [0, 340] }
+  crew = Dependency { line: 1, kind: :crew, from: 1, to: 0, minutes: 200, back: 3 }
+  expect timetable.slack(crew) == 295
+  expect timetable.satisfies_all([crew, Dependency { ..crew, minutes: 347 }])
+  expect not timetable.satisfies_all([crew, Dependency { ..crew, minutes: 348 }])
+}
