@@ -14,6 +14,10 @@ pub spec fn is_circuit(dependencies: [Dependency], steps: [Dependency]) -> Bool 
     and every step in steps { dependencies.has(step) }
 }
 
+pub spec fn has_no_circuit(dependencies: [Dependency]) -> Bool {
+  every steps: List<Dependency> { not is_circuit(dependencies, steps) }
+}
+
 // Returns the dependencies at these positions, and panics unless they form a circuit.
 pub fn checked_circuit(dependencies: [Dependency], positions: [Size]) -> List<Dependency> {
   claim is_circuit(dependencies, result)
@@ -37,12 +41,44 @@ pub type Order =
 
 pub fn sort(flight_count: Size, dependencies: [Dependency]) -> Order {
   claim if result is :circular(steps) { is_circuit(dependencies, steps) }
+  claim if result is :sorted(_) { has_no_circuit(dependencies) }
 
   last_first = links(flight_count, dependencies).graph.reverse_toposort() catch cycle {
     return :circular(checked_circuit(dependencies, positions_around(dependencies, cycle.nodes)))
   }
 
-  :sorted(last_first.reversed().map(flight => Flight(flight)))
+  order = last_first.reversed().map(flight => Flight(flight))
+  var ranks = List.filled(flight_count, 0)
+  for rank, flight in order { ranks[flight] = rank }
+  if not all_lead_upward(dependencies, ranks) { panic("the flights are out of order") }
+  :sorted(order)
+}
+
+fn all_lead_upward(dependencies: [Dependency], ranks: [Int]) -> Bool {
+  claim if result { has_no_circuit(dependencies) }
+
+  for d in dependencies {
+    if ranks[d.from] >= ranks[d.to] { return false }
+  }
+
+  prove every steps: List<Dependency> { not is_circuit(dependencies, steps) } by {
+    chain_climbs(steps, ranks)
+  }
+
+  true
+}
+
+spec fn rank_of(flight: Flight, ranks: [Int]) -> Int { ranks.get(flight) else 0 }
+
+// A chain whose every step leads upward can't end where it began.
+proof fn chain_climbs(steps: [Dependency], ranks: [Int]) {
+  claim if steps.size > 0
+      and is_chain(steps)
+      and every step in steps { rank_of(step.from, ranks) < rank_of(step.to, ranks) } {
+    rank_of(steps[0].from, ranks) < rank_of(steps[steps.size - 1].to, ranks)
+  }
+
+  if steps.size > 1 { chain_climbs(steps[..steps.size - 1], ranks) }
 }
 
 // For each flight, finds the first dependency that leads from it to the next.

@@ -1,5 +1,5 @@
 // Solves a network. The search proposes an answer, and it's only returned once it has been checked.
-import ./circuits { is_circuit }
+import ./circuits { has_no_circuit, is_circuit }
 import ./network { Dependency, Network }
 import ./search
 import ./timetable { Timetable }
@@ -21,7 +21,7 @@ pub spec fn sets_period(circuit: [Dependency], timetable: Timetable) -> Bool {
 pub spec fn Solution.solves(self, dependencies: [Dependency]) -> Bool {
   is_tight = match @critical {
     some(circuit) => is_circuit(dependencies, circuit) and sets_period(circuit, @timetable)
-    none => @timetable.period == 0
+    none => has_no_circuit(dependencies) and @timetable.period == 0
   }
 
   is_tight and every dependency in dependencies { @timetable.satisfies(dependency) }
@@ -35,6 +35,9 @@ pub spec fn is_deadlock(dependencies: [Dependency], steps: [Dependency]) -> Bool
 pub fn solve(network: Network) -> Outcome {
   claim if result is :workable(solution) { solution.solves(network.dependencies) }
   claim if result is :impossible(circle) { is_deadlock(network.dependencies, circle) }
+  claim every circle: List<Dependency> {
+    if is_deadlock(network.dependencies, circle) { result is :impossible(_) }
+  }
 
   immediate = network.dependencies.filter(dependency => dependency.back == 0)
   match circuits.sort(network.flights.size, immediate) {
@@ -55,6 +58,10 @@ fn checked(network: Network, take proposal: search.Proposal) -> Solution {
   if not timetable.satisfies_all(network.dependencies) { panic("a dependency isn't met") }
 
   positions = proposal.circuit else {
+    if circuits.sort(network.flights.size, network.dependencies) is :circular(_) {
+      panic("a circuit was missed")
+    }
+
     if timetable.period != 0 { panic("no circuit accounts for the period") }
     return Solution { timetable, critical: none }
   }

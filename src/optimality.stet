@@ -1,0 +1,56 @@
+// Why a solution can't be improved on. These are proofs, and none of them runs.
+import ./circuits { is_chain, is_circuit }
+import ./network { Dependency }
+import ./solver { Solution }
+
+// Any timetable at all, with no limit on the size of its numbers or on how fine its ticks are.
+pub spec data Rival { ticks_per_minute: Int, period: Int, departures: List<Int> }
+
+pub spec fn Rival.departure(self, flight: Int) -> Int { @departures.get(flight) else 0 }
+
+// This only asks about one repetition, so what can't meet it can't work in all of them.
+pub spec fn Rival.meets(self, dependencies: [Dependency]) -> Bool {
+  @ticks_per_minute > 0 and every d in dependencies {
+    @departure(d.to) + d.back * @period >= @departure(d.from) + d.minutes * @ticks_per_minute
+  }
+}
+
+pub proof fn no_shorter_period_works(dependencies: [Dependency], solution: Solution, rival: Rival) {
+  require solution.solves(dependencies), rival.meets(dependencies), rival.period >= 0
+
+  claim rival.period * solution.timetable.ticks_per_minute
+    >= solution.timetable.period * rival.ticks_per_minute
+
+  if solution.critical is some(circuit) { waits_add_up(circuit, rival) }
+}
+
+pub proof fn no_circuit_has_a_greater_ratio(
+  dependencies: [Dependency],
+  solution: Solution,
+  circuit: [Dependency],
+) {
+  require solution.solves(dependencies), is_circuit(dependencies, circuit)
+
+  claim circuit.sum(step => step.minutes) * solution.timetable.ticks_per_minute
+    <= circuit.sum(step => step.back) * solution.timetable.period
+
+  waits_add_up(circuit, as_rival(solution))
+}
+
+pub spec fn as_rival(solution: Solution) -> Rival {
+  Rival {
+    ticks_per_minute: solution.timetable.ticks_per_minute,
+    period: solution.timetable.period,
+    departures: solution.timetable.departures.map(time => Int(time)),
+  }
+}
+
+// Along a chain, the departures in the middle cancel out. Around a circuit, so do the ends.
+proof fn waits_add_up(steps: [Dependency], rival: Rival) {
+  require steps.size > 0, is_chain(steps), rival.meets(steps)
+
+  claim rival.departure(steps[steps.size - 1].to) + steps.sum(step => step.back) * rival.period
+    >= rival.departure(steps[0].from) + steps.sum(step => step.minutes) * rival.ticks_per_minute
+
+  if steps.size > 1 { waits_add_up(steps[..steps.size - 1], rival) }
+}
