@@ -18,11 +18,13 @@ pub spec fn has_no_circuit(dependencies: [Dependency]) -> Bool {
   every steps: List<Dependency> { not is_circuit(dependencies, steps) }
 }
 
-// Returns the dependencies at these positions, and panics unless they form a circuit.
+// Returns the dependencies at these positions, going round from the one that was listed first.
+// Panics unless they form a circuit.
 pub fn checked_circuit(dependencies: [Dependency], positions: [Size]) -> List<Dependency> {
   claim is_circuit(dependencies, result)
 
-  steps = positions.map(position => dependencies[position])
+  start = positions.find_min_by(position => position) else panic("a circuit is empty")
+  steps = (positions[start..] + positions[..start]).map(position => dependencies[position])
   if not joins_up(steps) { panic("a circuit doesn't join up") }
   steps
 }

@@ -3,6 +3,8 @@ import cli
 import io
 import system
 import ./listing
+import ./report
+import ./solver
 
 // Finds the shortest period at which a network of flights can repeat.
 //
@@ -13,6 +15,7 @@ data Options { file: cli.FileOrDash? }
 
 Options is cli.Cli { file as "FILE" }
 
+const exit_impossible: u8 = 1
 const exit_bad_input: u8 = 2
 const exit_output_lost: u8 = 3
 
@@ -21,12 +24,17 @@ fn main() -> u8 {
   input = read_input(options.file) catch e { return complain(exit_bad_input, "{e}") }
   network = listing.parse(input) catch e { return complain(exit_bad_input, describe(e)) }
 
-  output = "{network.flights.size} flights, {network.dependencies.size} dependencies\n"
+  outcome = solver.solve(network)
+  output = match outcome {
+    :impossible(circle) => report.impossible(network, circle)
+    :workable(solution) => report.workable(network, solution)
+  }
+
   io.with_stdout(print => print(output)) catch e {
     return complain(exit_output_lost, "the output is incomplete: {e}")
   }
 
-  0
+  if outcome is :impossible(_) { exit_impossible } else { 0 }
 }
 
 fn read_input(file: cli.FileOrDash?) -> List<u8> {

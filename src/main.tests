@@ -9,6 +9,30 @@ const shuttle = """
   passengers DEL-BOM BOM-GOI 190 1
   """
 
+const shuttle_report = """
+  Shortest period: 172 1/2 minutes (2:52 1/2)
+
+  Critical circuit: 345 minutes over 2 repetitions
+  Line  Kind      From     To       Minutes  Back
+     1  aircraft  DEL-BOM  BOM-DEL      170     0
+     2  aircraft  BOM-DEL  DEL-BOM      175     2
+
+  Timetable: each flight leaves at this time, and again every period
+  Flight   Minute   Time
+  DEL-BOM    0      0:00
+  BOM-GOI   17 1/2  0:17 1/2
+  BOM-DEL  170      2:50
+
+  Slack: the minutes that each connection has to spare
+  Line  Kind        From     To       Minutes  Back  Slack
+     1  aircraft    DEL-BOM  BOM-DEL      170     0    0
+     2  aircraft    BOM-DEL  DEL-BOM      175     2    0
+     3  crew        DEL-BOM  BOM-DEL      160     0   10
+     4  crew        BOM-DEL  DEL-BOM      200     3  147 1/2
+     5  passengers  DEL-BOM  BOM-GOI      190     1    0
+
+  """
+
 fn with_tool(scene: fn()) {
   scenarios.run(main, autostart: false, files: [("shuttle", shuttle)], scene)
 }
@@ -19,10 +43,45 @@ fn refusal(message: Str) -> CommandResult {
 
 test "reads a file, or standard input" with scenarios {
   with_tool(() => {
-    expected = CommandResult { stdout: "3 flights, 5 dependencies\n" }
+    expected = CommandResult { stdout: shuttle_report }
     expect run_command("shuttle") == expected
     expect run_command("", input: shuttle) == expected
     expect run_command("-", input: shuttle) == expected
+  })
+}
+
+test "a circle within one repetition is shown, and exits with 1" with scenarios {
+  input = "crew a b 90 1\naircraft b c 60 0\npassengers c b 45 0"
+  stdout = """
+    Impossible: these flights wait on each other within one repetition.
+    Line  Kind        From  To  Minutes  Back
+       2  aircraft    b     c        60     0
+       3  passengers  c     b        45     0
+    One of these connections has to be dropped, or has to reach back a repetition.
+
+    """
+  with_tool(() => {
+    expect run_command("", input: input) == CommandResult { exit_code: 1, stdout }
+  })
+}
+
+test "a network with no circuit gets a timetable for any period" with scenarios {
+  stdout = """
+    No circuit limits the period, so the timetable works at any period.
+    The slack shown is the least that each connection can have.
+
+    Timetable: each flight leaves at this time, and again every period
+    Flight  Minute  Time
+    a        0      0:00
+    b       90      1:30
+
+    Slack: the minutes that each connection has to spare
+    Line  Kind  From  To  Minutes  Back  Slack
+       1  crew  a     b        90     1  0
+
+    """
+  with_tool(() => {
+    expect run_command("", input: "crew a b 90 1") == CommandResult { stdout }
   })
 }
 

@@ -20,7 +20,10 @@ expect_text() {
 
 printf 'aircraft out home 170 0\naircraft home out 175 2\n' > in
 expect_exit 0 "$PROGRAM" in
-expect_text out '2 flights'
+expect_text out 'Shortest period: 172 1/2 minutes'
+
+printf 'crew out home 60 0\ncrew home out 60 0\n' | expect_exit 1 "$PROGRAM"
+expect_text out Impossible
 
 expect_exit 2 "$PROGRAM" missing
 expect_text err 'no such file or folder'

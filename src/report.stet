@@ -1,0 +1,77 @@
+// Words an answer for the planner. Each section ends with a line break.
+import unicode { Align, format_table }
+import ./network { Dependency, Network }
+import ./solver { Solution }
+import ./times { as_hours, as_minutes, lined_up }
+import ./timetable { Timetable }
+
+pub fn impossible(network: Network, circle: [Dependency]) -> Text {
+  "Impossible: these flights wait on each other within one repetition.\n"
+    + dependency_table(network, circle, [])
+    + "One of these connections has to be dropped, or has to reach back a repetition.\n"
+}
+
+pub fn workable(network: Network, solution: Solution) -> Text {
+  sections = [
+    period_section(network, solution),
+    timetable_section(network, solution.timetable),
+    slack_section(network, solution.timetable),
+  ]
+  sections.join("\n")
+}
+
+fn period_section(network: Network, solution: Solution) -> Text {
+  circuit = solution.critical
+    else return "No circuit limits the period, so the timetable works at any period.\n"
+      + "The slack shown is the least that each connection can have.\n"
+
+  Timetable { period, ticks_per_minute, .. } = solution.timetable
+  unit = if period == ticks_per_minute { "minute" } else { "minutes" }
+  minutes = circuit.sum(step => step.minutes).with_noun("minute", "minutes")
+  repetitions = circuit.sum(step => step.back).with_noun("repetition", "repetitions")
+  "Shortest period: {as_minutes(period, ticks_per_minute)} {unit}"
+    + " ({as_hours(period, ticks_per_minute)})\n\n"
+    + "Critical circuit: {minutes} over {repetitions}\n"
+    + dependency_table(network, circuit, [])
+}
+
+fn timetable_section(network: Network, timetable: Timetable) -> Text {
+  Timetable { departures, ticks_per_minute, .. } = timetable
+  flights = List.filled_by(departures.size, flight => flight).sorted_by(f => departures[f])
+  minutes = lined_up(flights.map(flight => as_minutes(departures[flight], ticks_per_minute)))
+  hours = lined_up(flights.map(flight => as_hours(departures[flight], ticks_per_minute)))
+
+  var rows: List<List<Text>> = [["Flight", "Minute", "Time"]]
+  for i, flight in flights { rows.push([network.flights[flight], minutes[i], hours[i]]) }
+  "Timetable: each flight leaves at this time, and again every period\n" + format_table(rows, [])
+}
+
+fn slack_section(network: Network, timetable: Timetable) -> Text {
+  slacks = network.dependencies.map(d => as_minutes(timetable.slack(d), timetable.ticks_per_minute))
+  column = Column { title: "Slack", cells: lined_up(slacks) }
+  "Slack: the minutes that each connection has to spare\n"
+    + dependency_table(network, network.dependencies, [column])
+}
+
+data Column { title: Text, cells: List<Text> }
+
+// Shows each dependency as it was listed, followed by its cell of each extra column.
+fn dependency_table(network: Network, dependencies: [Dependency], extras: [Column]) -> Text {
+  titles: List<Text> = ["Line", "Kind", "From", "To", "Minutes", "Back"]
+  alignments: List<Align> = [:right, :left, :left, :left, :right, :right]
+
+  var rows: List<List<Text>> = [titles + extras.map(column => copy column.title)]
+  for i, Dependency { line, kind, from, to, minutes, back } in dependencies {
+    listed: List<Text> = [
+      "{line}",
+      kind.name,
+      network.flights[from],
+      network.flights[to],
+      "{minutes}",
+      "{back}",
+    ]
+    rows.push(listed + extras.map(column => copy column.cells[i]))
+  }
+
+  format_table(rows, alignments)
+}
