@@ -31,6 +31,12 @@ const shuttle_report = """
      4  crew        BOM-DEL  DEL-BOM      200     3  147 1/2
      5  passengers  DEL-BOM  BOM-GOI      190     1    0
 
+  What if: the shortest period, in minutes, after one change
+  Line  Kind      From     To       Minutes  Back  Add aircraft  Drop
+     1  aircraft  DEL-BOM  BOM-DEL      170     0  167 1/2       167 1/2
+     2  aircraft  BOM-DEL  DEL-BOM      175     2  123 1/3       123 1/3
+  A change to any other line leaves the period as it is.
+
   """
 
 fn with_tool(scene: fn()) {

@@ -1,5 +1,6 @@
 // Words an answer for the planner. Each section ends with a line break.
 import unicode { Align, format_table }
+import ./changes { Effect, effects }
 import ./network { Dependency, Network }
 import ./solver { Solution }
 import ./times { as_hours, as_minutes, lined_up }
@@ -12,11 +13,12 @@ pub fn impossible(network: Network, circle: [Dependency]) -> Text {
 }
 
 pub fn workable(network: Network, solution: Solution) -> Text {
-  sections = [
+  var sections: List<Text> = [
     period_section(network, solution),
     timetable_section(network, solution.timetable),
     slack_section(network, solution.timetable),
   ]
+  if solution.critical is some(circuit) { sections.push(effects_section(network, circuit)) }
   sections.join("\n")
 }
 
@@ -51,6 +53,26 @@ fn slack_section(network: Network, timetable: Timetable) -> Text {
   column = Column { title: "Slack", cells: lined_up(slacks) }
   "Slack: the minutes that each connection has to spare\n"
     + dependency_table(network, network.dependencies, [column])
+}
+
+fn effects_section(network: Network, critical: [Dependency]) -> Text {
+  columns = [
+    effects_column("Add aircraft", effects(network, :add_aircraft, critical)),
+    effects_column("Drop", effects(network, :drop, critical)),
+  ]
+  "What if: the shortest period, in minutes, after one change\n"
+    + dependency_table(network, critical, columns)
+    + "A change to any other line leaves the period as it is.\n"
+}
+
+fn effects_column(title: Str, found: [Effect]) -> Column {
+  cells = found.map(effect => match effect {
+    :period(ratio) => as_minutes(ratio.minutes, ratio.repetitions)
+    :no_circuit_left => "any"
+    :not_applicable => "-"
+  })
+
+  Column { title, cells: lined_up(cells) }
 }
 
 data Column { title: Text, cells: List<Text> }

@@ -1,6 +1,6 @@
 // A repeating timetable, and what it means for one to work.
 import ./network { Count, Dependency, Flight }
-import ./ratio { Positive }
+import ./ratio { Positive, Ratio }
 
 // Times are counted in ticks, which are small enough to make every time a whole number.
 pub data Timetable {
@@ -8,6 +8,9 @@ pub data Timetable {
   period: Count,
   departures: List<i128>,  // When each flight leaves in repetition 0.
 }
+
+// The period in minutes.
+pub fn Timetable.ratio(self) -> Ratio { Ratio { minutes: @period, repetitions: @ticks_per_minute } }
 
 pub spec fn Timetable.departure(self, flight: Flight, repetition: Int) -> Int {
   (@departures.get(flight) else 0) + repetition * @period

@@ -1,0 +1,54 @@
+import random
+import ./listing { parse }
+import ./model
+import ./samples { Links, random_links, workable_network_of }
+
+fn expect_period_of(edited: Network, found: Effect) {
+  if model.greatest_ratio(edited) is some((minutes, repetitions)) {
+    expect found is :period(ratio) and ratio.minutes * repetitions == minutes * ratio.repetitions
+  } else {
+    expect found == :no_circuit_left
+  }
+}
+
+fn expect_same_as_editing(network: Network) {
+  for i, found in effects(network, :drop, network.dependencies) {
+    var edited = copy network
+    _ = edited.dependencies.remove(i)
+    expect_period_of(edited, found)
+  }
+
+  for i, found in effects(network, :add_aircraft, network.dependencies) {
+    var edited = copy network
+    edited.dependencies[i].back += 1
+    if network.dependencies[i].kind == :aircraft {
+      expect_period_of(edited, found)
+    } else {
+      expect found == :not_applicable
+    }
+  }
+}
+
+test "each effect is what the model finds for the edited list" (sample: Links) {
+  expect_same_as_editing(workable_network_of(sample))
+}
+
+test "that holds on well-connected networks too" {
+  var rng = random.new(2)
+  for _ in 0..50 {
+    expect_same_as_editing(workable_network_of(random_links(edit rng)))
+  }
+}
+
+test "no one change helps when another circuit ties with the critical one" {
+  network = parse("aircraft a a 100 1\naircraft b b 200 2")
+  unchanged = Effect.period(Ratio { minutes: 100, repetitions: 1 })
+  expect effects(network, each(Action.all), network.dependencies) == [unchanged, unchanged]
+}
+
+test "an aircraft can be added to the largest total" {
+  network = parse("aircraft a a 1000000000000000000 1000000000000000000")
+  huge = 1_000_000_000_000_000_000
+  expect effects(network, :add_aircraft, network.dependencies)
+    == [:period(Ratio { minutes: huge, repetitions: huge + 1 })]
+}
