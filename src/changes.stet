@@ -1,4 +1,5 @@
 // Adding an aircraft or dropping a connection, and what that does to the period.
+import parallel
 import ./network { Dependency, Network }
 import ./ratio { Ratio }
 import ./solver
@@ -26,12 +27,39 @@ pub type Effect =
 
 // What the action would do at each of these connections, by itself. The network must be workable.
 pub fn effects(network: Network, action: Action, connections: [Dependency]) -> List<Effect> {
-  connections.map(connection => effect(network, action, connection))
+  stretches = unbranched_stretches(network, connections)
+  found = parallel.map(stretches, stretch => effect(network, action, stretch))
+
+  var all = List<Effect>()
+  for i, stretch in stretches {
+    for step in stretch {
+      all.push(if action.applies_to(step) { found[i] } else { :not_applicable })
+    }
+  }
+
+  all
 }
 
-fn effect(network: Network, action: Action, connection: Dependency) -> Effect {
-  if not action.applies_to(connection) { return :not_applicable }
+// Groups consecutive connections that meet at a flight which has no others. They lie on the same
+// circuits, so a change has the same effect at each, and it only has to be solved once.
+fn unbranched_stretches(network: Network, connections: [Dependency]) -> List<List<Dependency>> {
+  var degrees = List.filled(network.flights.size, 0)
+  for dependency in network.dependencies {
+    degrees[dependency.from] += 1
+    degrees[dependency.to] += 1
+  }
 
+  var stretches = List<List<Dependency>>()
+  for i, step in connections {
+    continues = i > 0 and connections[i - 1].to == step.from and degrees[step.from] == 2
+    if continues { stretches[stretches.size - 1].push(step) } else { stretches.push([step]) }
+  }
+
+  stretches
+}
+
+fn effect(network: Network, action: Action, stretch: [Dependency]) -> Effect {
+  connection = stretch.first_where(step => action.applies_to(step)) else return :not_applicable
   changed = apply(network, Change { action, line: connection.line })
   :workable(solution) = solver.solve(changed) else panic("a change never closes a circle")
   if solution.critical is none { :no_circuit_left } else { :period(solution.timetable.ratio()) }

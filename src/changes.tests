@@ -40,6 +40,18 @@ test "that holds on well-connected networks too" {
   }
 }
 
+test "and on a rotation that a shortcut splits into stretches" {
+  list = """
+    crew     a b 100 0
+    aircraft b c 100 0
+    aircraft c d 100 0
+    aircraft d e 100 0
+    crew     e a 100 1
+    crew     {each("a", "b", "c")} {each("c", "d", "e")} {each(50, 600)} 1
+    """
+  expect_same_as_editing(parse(list))
+}
+
 test "no one change helps when another circuit ties with the critical one" {
   network = parse("aircraft a a 100 1\naircraft b b 200 2")
   unchanged = Effect.period(Ratio { minutes: 100, repetitions: 1 })
