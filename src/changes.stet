@@ -20,6 +20,21 @@ pub fn apply(network: Network, change: Change) -> Network {
   Network { flights: network.flights, dependencies }
 }
 
+pub type Refusal = no_such_line(Size) | not_an_aircraft(Size)
+
+// Makes the changes that a planner asked for, which name lines of the list as it was written.
+pub fn apply_all(listed: Network, requested: [Change]) -> Network {
+  var network = copy listed
+  for change in requested {
+    connection = listed.dependencies.first_where(d => d.line == change.line)
+      else fail Refusal.no_such_line(change.line)
+    if not change.action.applies_to(connection) { fail Refusal.not_an_aircraft(change.line) }
+    network = apply(network, change)
+  }
+
+  network
+}
+
 pub type Effect =
   | period(Ratio)
   | no_circuit_left

@@ -2,6 +2,7 @@
 import cli
 import io
 import system
+import ./changes { Change }
 import ./listing
 import ./report
 import ./solver
@@ -11,9 +12,21 @@ import ./solver
 // FILE, or standard input, has a line for each dependency: KIND FROM TO MINUTES BACK.
 // Flight TO leaves at least MINUTES after flight FROM left, BACK repetitions earlier.
 // KIND is aircraft, crew or passengers. A # starts a comment.
-data Options { file: cli.FileOrDash? }
+data Options {
+  file: cli.FileOrDash?,
+  add_aircraft: List<Size>,  // add an aircraft at the connection on this line of the list
+  drop: List<Size>,          // leave out the connection on this line of the list
+  no_what_if: Bool,          // skip the table of single changes, which is the slow part
+}
 
-Options is cli.Cli { file as "FILE" }
+Options is cli.Cli {
+  file as "FILE", add_aircraft as "--add-aircraft LINE", drop as "--drop LINE"
+}
+
+fn Options.requested_changes(self) -> List<Change> {
+  @add_aircraft.map(line => Change { action: :add_aircraft, line })
+    + @drop.map(line => Change { action: :drop, line })
+}
 
 const exit_impossible: u8 = 1
 const exit_bad_input: u8 = 2
@@ -22,14 +35,15 @@ const exit_output_lost: u8 = 3
 fn main() -> u8 {
   options = cli.read<Options>("timetable") catch e { return cli.report(e) }
   input = read_input(options.file) catch e { return complain(exit_bad_input, "{e}") }
-  network = listing.parse(input) catch e { return complain(exit_bad_input, describe(e)) }
-
-  outcome = solver.solve(network)
-  output = match outcome {
-    :impossible(circle) => report.impossible(network, circle)
-    :workable(solution) => report.workable(network, solution)
+  listed = listing.parse(input) catch e { return complain(exit_bad_input, describe_mistake(e)) }
+  requested = options.requested_changes()
+  network = changes.apply_all(listed, requested) catch e {
+    return complain(exit_bad_input, describe_refusal(e))
   }
 
+  outcome = solver.solve(network)
+  preface = if requested.is_empty() { "" } else { report.preface(solver.solve(listed), requested) }
+  output = preface + report.answer(network, outcome, with_effects: not options.no_what_if)
   io.with_stdout(print => print(output)) catch e {
     return complain(exit_output_lost, "the output is incomplete: {e}")
   }
@@ -42,10 +56,17 @@ fn read_input(file: cli.FileOrDash?) -> List<u8> {
   reader.read_all()
 }
 
-fn describe(error: listing.Error) -> Text {
+fn describe_mistake(error: listing.Error) -> Text {
   match error {
     :empty => "no dependencies are listed"
     :on_line(line, mistake) => "line {line}: {mistake.message}"
+  }
+}
+
+fn describe_refusal(refusal: changes.Refusal) -> Text {
+  match refusal {
+    :no_such_line(line) => "there's no connection on line {line}"
+    :not_an_aircraft(line) => "line {line} isn't an aircraft connection"
   }
 }
 

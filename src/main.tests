@@ -91,6 +91,52 @@ test "a network with no circuit gets a timetable for any period" with scenarios 
   })
 }
 
+test "requested changes give the report for the edited list" with scenarios {
+  preface = """
+    As listed, the shortest period is 172 1/2 minutes (2:52 1/2). In this report:
+    - line 2 has one more aircraft
+    - line 2 has one more aircraft
+    - line 3 is dropped
+    """
+  edited = shuttle.replace("175 2", "175 4").replace("crew       DEL-BOM", "#")
+  with_tool(() => {
+    stdout = "{preface}\n\n{run_command("", input: edited).stdout}"
+    expect stdout.contains("Shortest period: 123 1/3 minutes")
+    expect run_command("shuttle --add-aircraft 2 --drop 3 --add-aircraft 2")
+      == CommandResult { stdout }
+  })
+}
+
+test "a change can mend an impossible network" with scenarios {
+  with_tool(() => {
+    mended = run_command("--add-aircraft 1", input: "aircraft a a 1 0")
+    expect mended.exit_code == 0
+    expect mended.stdout.starts_with("As listed, the network is impossible.")
+    expect mended.stdout.contains("Shortest period: 1 minute (0:01)")
+  })
+}
+
+test "the last connection can be dropped" with scenarios {
+  with_tool(() => {
+    expect run_command("--drop 1", input: "crew a a 9 1").stdout.contains("No circuit limits")
+  })
+}
+
+test "a change that names the wrong line is refused" with scenarios {
+  with_tool(() => {
+    expect run_command("shuttle --drop 6") == refusal("there's no connection on line 6")
+    expect run_command("shuttle --add-aircraft 0") == refusal("there's no connection on line 0")
+    expect run_command("shuttle --add-aircraft 3") == refusal("line 3 isn't an aircraft connection")
+  })
+}
+
+test "the table of single changes marks what doesn't apply, and can be left out" with scenarios {
+  with_tool(() => {
+    expect run_command("", input: "crew a a 9 1").stdout.contains("9     1  -             any\n")
+    expect run_command("shuttle --no-what-if").stdout == shuttle_report.cut_text("\nWhat if").0
+  })
+}
+
 test "input that can't be used exits with 2" with scenarios {
   with_tool(() => {
     expect run_command("x") == refusal("\"x\": no such file or folder")

@@ -1,24 +1,50 @@
 // Words an answer for the planner. Each section ends with a line break.
 import unicode { Align, format_table }
-import ./changes { Effect, effects }
+import ./changes { Change, Effect, effects }
 import ./network { Dependency, Network }
-import ./solver { Solution }
+import ./solver { Outcome, Solution }
 import ./times { as_hours, as_minutes, lined_up }
 import ./timetable { Timetable }
 
-pub fn impossible(network: Network, circle: [Dependency]) -> Text {
+pub fn answer(network: Network, outcome: Outcome, with_effects: Bool) -> Text {
+  match outcome {
+    :impossible(circle) => impossible(network, circle)
+    :workable(solution) => workable(network, solution, with_effects)
+  }
+}
+
+// Goes above the answer for a changed network, so that the two can be compared.
+pub fn preface(as_listed: Outcome, requested: [Change]) -> Text {
+  summary = match as_listed {
+    :impossible(_) => "the network is impossible"
+    :workable(solution) if solution.critical is none => "no circuit limits the period"
+    :workable(solution) => "the shortest period is {period_in_words(solution.timetable)}"
+  }
+
+  lines = requested.map(change => match change.action {
+    :add_aircraft => "- line {change.line} has one more aircraft\n"
+    :drop => "- line {change.line} is dropped\n"
+  })
+
+  "As listed, {summary}. In this report:\n{lines.join("")}\n"
+}
+
+fn impossible(network: Network, circle: [Dependency]) -> Text {
   "Impossible: these flights wait on each other within one repetition.\n"
     + dependency_table(network, circle, [])
     + "One of these connections has to be dropped, or has to reach back a repetition.\n"
 }
 
-pub fn workable(network: Network, solution: Solution) -> Text {
+fn workable(network: Network, solution: Solution, with_effects: Bool) -> Text {
   var sections: List<Text> = [
     period_section(network, solution),
     timetable_section(network, solution.timetable),
     slack_section(network, solution.timetable),
   ]
-  if solution.critical is some(circuit) { sections.push(effects_section(network, circuit)) }
+  if with_effects and solution.critical is some(circuit) {
+    sections.push(effects_section(network, circuit))
+  }
+
   sections.join("\n")
 }
 
@@ -27,14 +53,17 @@ fn period_section(network: Network, solution: Solution) -> Text {
     else return "No circuit limits the period, so the timetable works at any period.\n"
       + "The slack shown is the least that each connection can have.\n"
 
-  Timetable { period, ticks_per_minute, .. } = solution.timetable
-  unit = if period == ticks_per_minute { "minute" } else { "minutes" }
   minutes = circuit.sum(step => step.minutes).with_noun("minute", "minutes")
   repetitions = circuit.sum(step => step.back).with_noun("repetition", "repetitions")
-  "Shortest period: {as_minutes(period, ticks_per_minute)} {unit}"
-    + " ({as_hours(period, ticks_per_minute)})\n\n"
+  "Shortest period: {period_in_words(solution.timetable)}\n\n"
     + "Critical circuit: {minutes} over {repetitions}\n"
     + dependency_table(network, circuit, [])
+}
+
+fn period_in_words(timetable: Timetable) -> Text {
+  Timetable { period, ticks_per_minute, .. } = timetable
+  unit = if period == ticks_per_minute { "minute" } else { "minutes" }
+  "{as_minutes(period, ticks_per_minute)} {unit} ({as_hours(period, ticks_per_minute)})"
 }
 
 fn timetable_section(network: Network, timetable: Timetable) -> Text {
