@@ -9,7 +9,24 @@ pub type Action = add_aircraft | drop
 
 pub data Change { action: Action, line: Size }
 
-pub fn apply(network: Network, change: Change) -> Network {
+// `eased` joins the same flights, and asks no more of them.
+pub spec fn is_no_stricter(eased: Dependency, original: Dependency) -> Bool {
+  eased.from == original.from
+    and eased.to == original.to
+    and eased.minutes == original.minutes
+    and eased.back >= original.back
+}
+
+pub spec fn only_eases(before: [Dependency], after: [Dependency]) -> Bool {
+  every eased in after {
+    any original in before { is_no_stricter(eased, original) }
+  }
+}
+
+pub fn apply(take network: Network, change: Change) -> Network {
+  claim only_eases(old network.dependencies, result.dependencies)
+  claim every d in old network.dependencies { d.line == change.line or result.dependencies.has(d) }
+
   dependencies = match change.action {
     :add_aircraft => network.dependencies.map(d => {
       if d.line == change.line { Dependency { ..d, back: d.back + 1 } } else { d }

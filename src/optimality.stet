@@ -1,6 +1,7 @@
 // Why a solution can't be improved on. These are proofs, and none of them runs.
+import ./changes { Change, apply, only_eases }
 import ./circuits { is_chain, is_circuit }
-import ./network { Dependency }
+import ./network { Dependency, Network }
 import ./solver { Solution }
 
 // Any timetable at all, with no limit on the size of its numbers or on how fine its ticks are.
@@ -37,7 +38,50 @@ pub proof fn no_circuit_has_a_greater_ratio(
   waits_add_up(circuit, as_rival(solution))
 }
 
-pub spec fn as_rival(solution: Solution) -> Rival {
+pub spec fn is_no_longer(first: Solution, second: Solution) -> Bool {
+  first.timetable.period * second.timetable.ticks_per_minute
+    <= second.timetable.period * first.timetable.ticks_per_minute
+}
+
+pub proof fn no_change_lengthens_the_period(
+  network: Network,
+  change: Change,
+  before: Solution,
+  after: Solution,
+) {
+  require before.solves(network.dependencies), after.solves(apply(network, change).dependencies)
+
+  claim is_no_longer(after, before)
+
+  still_meets(network.dependencies, apply(network, change).dependencies, as_rival(before))
+  no_shorter_period_works(apply(network, change).dependencies, after, as_rival(before))
+}
+
+// This is why the report only tries changes to the critical circuit.
+pub proof fn a_change_elsewhere_leaves_the_period(
+  network: Network,
+  change: Change,
+  before: Solution,
+  after: Solution,
+) {
+  require before.solves(network.dependencies), after.solves(apply(network, change).dependencies)
+  require before.critical is some(circuit) and every step in circuit { step.line != change.line }
+
+  claim is_no_longer(after, before) and is_no_longer(before, after)
+
+  no_change_lengthens_the_period(network, change, before, after)
+  if before.critical is some(critical) {
+    no_circuit_has_a_greater_ratio(apply(network, change).dependencies, after, critical)
+  }
+}
+
+proof fn still_meets(before: [Dependency], after: [Dependency], rival: Rival) {
+  require rival.meets(before), rival.period >= 0, only_eases(before, after)
+
+  claim rival.meets(after)
+}
+
+spec fn as_rival(solution: Solution) -> Rival {
   Rival {
     ticks_per_minute: solution.timetable.ticks_per_minute,
     period: solution.timetable.period,
