@@ -19,3 +19,18 @@
 5. A connection's slack is exactly the time that it has to spare, and is never negative.
 6. The effect that I'm shown for an added aircraft or a dropped connection is what I'd get by
    editing my list. Neither ever lengthens the period.
+
+## Other rules
+- Each flight leaves as early as it can from minute 0. Its time isn't folded into one period or one
+  day, so that BACK keeps the meaning that it has in the list.
+- Slack is measured in that timetable, so a connection off the critical circuit can have none too.
+- If several circuits tie, one is shown, starting from its first line in the list. The same goes for
+  impossible circles.
+- All flights share one period, even those that nothing connects.
+- A network with no circuit gets a timetable that works at any period, and exits with 0.
+- A list with no dependencies is refused, and so is a name with a control character, a direction
+  mark, a soft hyphen or a zero-width space. Only the first mistake is reported.
+- A flight stays in the timetable when `--drop` takes away its last connection.
+- Dropping a line twice is the same as once, and a dropped line stays dropped if an aircraft is
+  added to it.
+- With `--add-aircraft` or `--drop`, the exit code is that of the changed network.
