@@ -122,11 +122,57 @@ test "the last connection can be dropped" with scenarios {
   })
 }
 
+// The report on the shuttle with these options, without the preface that lists them.
+fn changed_shuttle(options: Str) -> Text {
+  finished = run_command("shuttle {options}")
+  expect finished.exit_code == 0 and finished.stderr == ""
+  finished.stdout.cut_text("\n\n").1 else panic("there's no preface")
+}
+
+test "dropping a line twice is the same as once" with scenarios {
+  line = each(1..=5)
+  with_tool(() => {
+    expect changed_shuttle("--drop {line} --drop {line}") == changed_shuttle("--drop {line}")
+    expect changed_shuttle("--drop {line}") != shuttle_report
+  })
+}
+
+test "a dropped line stays dropped if an aircraft is added to it" with scenarios {
+  with_tool(() => {
+    without_first_line = run_command("", input: "#{shuttle}").stdout
+    expect changed_shuttle("--drop 1 --add-aircraft 1") == without_first_line
+    expect changed_shuttle("--add-aircraft 1 --drop 1") == without_first_line
+  })
+}
+
+test "a flight stays in the timetable after its last connection is dropped" with scenarios {
+  timetable = """
+    Flight   Minute  Time
+    DEL-BOM    0     0:00
+    BOM-GOI    0     0:00
+    BOM-DEL  170     2:50
+    """
+  with_tool(() => {
+    changed = changed_shuttle("--drop 5")
+    expect changed.contains(timetable) and changed.count("BOM-GOI") == 1
+  })
+}
+
+test "a change that leaves a circle still exits with 1" with scenarios {
+  with_tool(() => {
+    expect run_command("--drop 1", input: "crew a a 1 0\ncrew b b 1 0").exit_code == 1
+  })
+}
+
 test "a change that names the wrong line is refused" with scenarios {
   with_tool(() => {
     expect run_command("shuttle --drop 6") == refusal("there's no connection on line 6")
     expect run_command("shuttle --add-aircraft 0") == refusal("there's no connection on line 0")
     expect run_command("shuttle --add-aircraft 3") == refusal("line 3 isn't an aircraft connection")
+    expect run_command("shuttle --drop 3 --add-aircraft 3")
+      == refusal("line 3 isn't an aircraft connection")
+    expect run_command("--drop 1", input: "# a comment\n{shuttle}")
+      == refusal("there's no connection on line 1")
   })
 }
 

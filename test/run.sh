@@ -28,5 +28,23 @@ expect_text out Impossible
 expect_exit 2 "$PROGRAM" missing
 expect_text err 'no such file or folder'
 
+# Lost output comes before an impossible network's code, since the circle wasn't shown.
+without_output() {
+  "$PROGRAM" "$@" >&-
+}
+
+expect_exit 3 without_output in
+expect_text err 'the output is incomplete'
+printf 'crew out out 60 0\n' | expect_exit 3 without_output
+
+onto_full_disk() {
+  "$PROGRAM" "$@" > /dev/full
+}
+
+if [ -c /dev/full ]; then
+  expect_exit 3 onto_full_disk in
+  expect_text err 'the disk is full'
+fi
+
 expect_exit 0 "$PROGRAM" --help
 expect_text out usage
