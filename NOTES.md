@@ -34,3 +34,4 @@
 - Dropping a line twice is the same as once, and a dropped line stays dropped if an aircraft is
   added to it.
 - With `--add-aircraft` or `--drop`, the exit code is that of the changed network.
+- The limit of 10^18 is on the list as it's written. Added aircraft may take the BACK column past it.

@@ -4,18 +4,49 @@ import os
 import random
 import re
 import subprocess
+from collections import Counter, defaultdict, namedtuple
 from fractions import Fraction
+from graphlib import CycleError, TopologicalSorter
+
+Dependency = namedtuple("Dependency", "kind source target minutes back")
 
 KINDS = ["aircraft", "crew", "passengers"]
+FILLERS = ["", "  \t", "# a comment", "#crew F0 F0 999 0"]
+
+# An audit finds one of these, or else a period.
+IMPOSSIBLE = "the network is impossible"
+NO_CIRCUIT = "no circuit limits the period"
+
 rng = random.Random(1)
 
 
-def run(dependencies, *options):
-    """Returns the report's sections, by the words before their colons."""
-    listing = "".join(" ".join(map(str, dependency)) + "\n" for dependency in dependencies)
-    command = [os.environ["PROGRAM"], *options]
-    report = subprocess.run(command, input=listing, capture_output=True, text=True, check=True)
-    return dict(section.split(": ", 1) for section in report.stdout.split("\n\n"))
+def written(network):
+    """A network maps line numbers to dependencies. The lines between are blank, or comments."""
+    return "".join(
+        " ".join(map(str, network[line])) + rng.choice(["\n", "\r\n", " # 1 2\n"])
+        if line in network
+        else rng.choice(FILLERS) + "\n"
+        for line in range(1, max(network) + 2)
+    )
+
+
+def edited(network, added=(), dropped=()):
+    return {
+        line: dependency._replace(back=dependency.back + added.count(line))
+        for line, dependency in network.items()
+        if line not in dropped
+    }
+
+
+def has_circuit(dependencies):
+    sorter = TopologicalSorter()
+    for dependency in dependencies:
+        sorter.add(dependency.target, dependency.source)
+    try:
+        sorter.prepare()
+    except CycleError:
+        return True
+    return False
 
 
 def rows(section):
@@ -26,64 +57,196 @@ def number(text):
     return sum(map(Fraction, text.split()))
 
 
-def period_of(report):
-    return number(report["Shortest period"].split(" minute")[0])
+def time_of(minutes, clock):
+    hours, rest = clock.split(":")
+    assert number(minutes) == 60 * int(hours) + number(rest) and 0 <= number(rest) < 60
+    return number(minutes)
 
 
-def audit(dependencies, *options):
-    report = run(dependencies, *options)
-    period = period_of(report)
+def period_in(text):
+    return time_of(*re.search(r"(\d[\d /]*) minutes? \((.*)\)", text).groups())
 
-    circuit = [dependencies[int(row[0]) - 1] for row in rows(report["Critical circuit"])]
-    assert all(circuit[i - 1][2] == step[1] for i, step in enumerate(circuit))
-    assert period == Fraction(sum(step[3] for step in circuit), sum(step[4] for step in circuit))
 
-    departures = {}
-    for flight, minute, time in rows(report["Timetable"]):
-        hours, minutes = time.split(":")
-        departures[flight] = number(minute)
-        assert departures[flight] == 60 * int(hours) + number(minutes)
+def lines_of(network, table):
+    """Each row has to show its line of the network."""
+    for row in table:
+        assert row[1:6] == list(map(str, network[int(row[0])]))
+    return [int(row[0]) for row in table]
+
+
+def audit_circuit(network, table):
+    lines = lines_of(network, table)
+    assert lines[0] == min(lines) and len(set(lines)) == len(lines)
+    steps = [network[line] for line in lines]
+    assert all(steps[i - 1].target == step.source for i, step in enumerate(steps))
+    return steps
+
+
+def audit_timetable(flights, network, period, report):
+    table = rows(report["Timetable"])
+    assert sorted(row[0] for row in table) == sorted(flights)
+    departures = {flight: time_of(minutes, clock) for flight, minutes, clock in table}
+    assert list(departures.values()) == sorted(departures.values())
+    assert min(departures.values()) == 0
 
     slacks = rows(report["Slack"])
-    assert len(slacks) == len(dependencies)
-    for dependency, row in zip(dependencies, slacks):
-        _, source, target, minutes, back = dependency
-        assert row[1:6] == list(map(str, dependency))
+    assert lines_of(network, slacks) == list(network)
+    holds_up = defaultdict(list)
+    for (_, source, target, minutes, back), row in zip(network.values(), slacks):
         spare = departures[target] + back * period - departures[source] - minutes
         assert number(row[6]) == spare >= 0
-    return report
+        if spare == 0:
+            holds_up[source].append(target)
+
+    # A flight can't leave earlier if connections with no slack lead to it from one at minute 0.
+    pinned = [flight for flight in flights if departures[flight] == 0]
+    for flight in pinned:
+        pinned.extend(holds_up.pop(flight, []))
+    assert set(pinned) == flights
 
 
-def audit_with_changes(dependencies):
-    """Also edits the list as each row of the what-if table says, and audits the result."""
-    for row in rows(audit(dependencies)["What if"])[:-1]:
-        at = int(row[0]) - 1
-        before, changed, after = dependencies[:at], dependencies[at], dependencies[at + 1 :]
-        assert number(row[7]) == period_of(audit(before + after, "--no-what-if"))
-        if changed[0] == "aircraft":
-            eased = (*changed[:4], changed[4] + 1)
-            assert number(row[6]) == period_of(audit(before + [eased] + after, "--no-what-if"))
+def audit_answer(flights, network, report):
+    if has_circuit(dependency for dependency in network.values() if dependency.back == 0):
+        assert list(report) == ["Impossible"]
+        circle = audit_circuit(network, rows(report["Impossible"])[:-1])
+        assert all(step.back == 0 for step in circle)
+        return IMPOSSIBLE
+
+    if not has_circuit(network.values()):
+        assert list(report) == ["No circuit limits the period", "Timetable", "Slack"]
+        audit_timetable(flights, network, 0, report)
+        return NO_CIRCUIT
+
+    circuit = audit_circuit(network, rows(report["Critical circuit"]))
+    minutes, back = sum(step.minutes for step in circuit), sum(step.back for step in circuit)
+    heading = f"Critical circuit: {minutes:,} minutes? over {back:,} repetitions?\n"
+    assert re.match(heading, report["Critical circuit"])
+    period = period_in(report["Shortest period"])
+    assert period == Fraction(minutes, back)
+    audit_timetable(flights, network, period, report)
+    return period
 
 
-def random_network(flights, size, most_minutes=300, most_back=3):
-    """Only a dependency that leads to a higher number stays within its repetition."""
+def audit_by_hand(listed, added, dropped):
+    """Audits the edited list. One that's empty or over the limit can only come from the options."""
+    network = edited(listed, added, dropped)
+    if network and sum(dependency.back for dependency in network.values()) <= 10**18:
+        return audit(network, what_if=False)
+    return audit(listed, added, dropped, what_if=False)
+
+
+def audit_what_if(listed, added, dropped, report, most_rows):
+    """Edits the list as each row of the table says, and audits the result."""
+    network = edited(listed, added, dropped)
+    table = rows(report["What if"])[:-1]
+    assert lines_of(network, table) == lines_of(network, rows(report["Critical circuit"]))
+    for row in rng.sample(table, min(len(table), most_rows or len(table))):
+        line = int(row[0])
+        shown = NO_CIRCUIT if row[7] == "any" else number(row[7])
+        assert shown == audit_by_hand(listed, added, [*dropped, line])
+        if network[line].kind == "aircraft":
+            assert number(row[6]) == audit_by_hand(listed, [*added, line], dropped)
+        else:
+            assert row[6] == "-"
+
+
+def audit_preface(listed, added, dropped, preface):
+    summary, *changes = preface.splitlines()
+    words = re.fullmatch(r"As listed, (.*)\. In this report:", summary)[1]
+    shown = period_in(words) if words.startswith("the shortest period is ") else words
+    assert shown == audit(listed, what_if=False)
+    expected = [f"- line {line} has one more aircraft" for line in added]
+    expected += [f"- line {line} is dropped" for line in dropped]
+    assert sorted(changes) == sorted(expected)
+
+
+def audit(listed, added=(), dropped=(), what_if=True, most_rows=None):
+    """Runs the program, audits all that it prints, and returns what it found."""
+    options = [f"--add-aircraft={line}" for line in added] + [f"--drop={line}" for line in dropped]
+    rng.shuffle(options)
+    command = [os.environ["PROGRAM"], *options] + ([] if what_if else ["--no-what-if"])
+    run = subprocess.run(command, input=written(listed), capture_output=True, text=True)
+    assert run.stderr == "", run.stderr
+
+    sections = run.stdout.split("\n\n")
+    if options:
+        audit_preface(listed, added, dropped, sections.pop(0))
+    report = {re.match(r"[^:,]*", section)[0]: section for section in sections}
+
+    flights = {flight for d in listed.values() for flight in (d.source, d.target)}
+    network = edited(listed, added, dropped)
+    found = audit_answer(flights, network, report)
+    assert run.returncode == (1 if found == IMPOSSIBLE else 0)
+    assert ("What if" in report) == (what_if and "Critical circuit" in report)
+    if "What if" in report:
+        audit_what_if(listed, added, dropped, report, most_rows)
+    return found
+
+
+def numbered(dependencies):
+    """Leaves some lines free, so that a dependency's line isn't its position."""
+    lines = sorted(rng.sample(range(1, 2 * len(dependencies) + 2), len(dependencies)))
+    return {line: Dependency(*dependency) for line, dependency in zip(lines, dependencies)}
+
+
+def random_network(flights, size, most_minutes=300, least_back=1, most_back=3):
+    """A dependency that leads to a higher number stays within its repetition."""
     network = []
     for _ in range(size):
         source, target = rng.randrange(flights), rng.randrange(flights)
-        back = 0 if source < target else rng.randint(1, most_back)
+        back = 0 if source < target else rng.randint(least_back, most_back)
         minutes = rng.randint(0, most_minutes)
         network.append((rng.choice(KINDS), f"F{source}", f"F{target}", minutes, back))
-    return network
+    return numbered(network)
+
+
+def without_circuits(network):
+    forward = [d for d in network.values() if d.back == 0]
+    return numbered([d._replace(back=rng.randint(0, 3)) for d in forward])
+
+
+def with_stops(network):
+    """Turns each dependency into an unbranched stretch, and shuffles the list."""
+    legs = []
+    for line, d in network.items():
+        stops = [d.source, *(f"S{line}-{i}" for i in range(rng.randint(0, 8))), d.target]
+        for source, target in zip(stops, stops[1:]):
+            legs.append((rng.choice(KINDS), source, target, rng.randint(0, 300), d.back))
+    rng.shuffle(legs)
+    return numbered(legs)
+
+
+def audit_random_changes(network):
+    """The same line may be drawn more than once, and for both options."""
+    aircraft = [line for line, dependency in network.items() if dependency.kind == "aircraft"]
+    added = rng.choices(aircraft, k=rng.randint(0, 3)) if aircraft else []
+    return audit(network, added, dropped=rng.choices(list(network), k=rng.randint(0, 3)))
 
 
 for _ in range(10):
-    audit_with_changes(random_network(30, 150))
+    audit(random_network(30, 150))
+    audit(random_network(30, 60, most_minutes=2))  # Many circuits tie.
+    audit(with_stops(random_network(4, 8)))
+    audit_random_changes(random_network(30, 60))
+    assert audit(without_circuits(random_network(30, 150))) == NO_CIRCUIT
+    assert audit(random_network(30, 150, least_back=0, most_back=1)) == IMPOSSIBLE
 
-# Totals near the limit of 10^18, and at it.
-audit_with_changes(random_network(20, 100, most_minutes=10**16, most_back=10**16))
-audit([("crew", "a", "a", 10**18, 1), ("crew", "a", "b", 0, 10**18 - 1)])
-audit([("aircraft", "a", "b", 10**18 - 1, 0), ("aircraft", "b", "a", 0, 10**18)])
+# In a small network, a few changes often lead to another kind of answer. Each way has to be met.
+ways = Counter()
+for _ in range(500):
+    small = random_network(4, rng.randint(1, 7), least_back=0)
+    answers = audit(small), audit_random_changes(small)
+    ways[tuple("a period" if isinstance(found, Fraction) else found for found in answers)] += 1
+assert len(ways) == 6 and min(ways.values()) >= 10, ways
+
+# Totals near the limit of 10^18, at it, and past it by added aircraft.
+audit(random_network(20, 100, most_minutes=10**16, most_back=10**16))
+audit(numbered([("crew", "a", "a", 10**18, 1), ("crew", "a", "b", 0, 10**18 - 1)]))
+largest = numbered([("aircraft", "a", "b", 10**18 - 1, 0), ("aircraft", "b", "a", 0, 10**18)])
+audit(largest)
+audit(largest, added=2 * list(largest))
 
 # A large airline's day, and one long rotation.
-audit(random_network(2_500, 25_000))
-audit([("aircraft", f"F{i}", f"F{(i + 1) % 2_500}", 60 + i, 1) for i in range(2_500)])
+audit(random_network(2_500, 25_000), most_rows=2)
+rotation = [("aircraft", f"F{i}", f"F{(i + 1) % 2_500}", 60 + i, 1) for i in range(2_500)]
+audit(numbered(rotation), most_rows=5)
