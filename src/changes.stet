@@ -1,4 +1,6 @@
 // Adding an aircraft or dropping a connection, and what that does to the period.
+part proofs/changes
+
 import parallel
 import ./network { Dependency, Network }
 import ./ratio { Ratio }
@@ -23,7 +25,29 @@ pub spec fn only_eases(before: [Dependency], after: [Dependency]) -> Bool {
   }
 }
 
+// The aircraft that these changes add still leave each BACK within an Int.
+pub spec fn has_room(dependencies: [Dependency], changes: [Change]) -> Bool {
+  every d in dependencies { d.back + changes.size <= Int.max_value() }
+}
+
+// The list as its planner would edit it by hand: the dropped lines go, and each other line's BACK
+// grows by the number of aircraft that are added there.
+pub spec fn edited(dependencies: [Dependency], changes: [Change]) -> [Dependency] {
+  require has_room(dependencies, changes)
+
+  last = dependencies.last() else return []
+  earlier = edited(dependencies[..dependencies.size - 1], changes)
+  if changes.has(Change { action: :drop, line: last.line }) { return earlier }
+  added = changes.count_of(Change { action: :add_aircraft, line: last.line })
+  earlier + [Dependency { ..last, back: last.back + added }]
+}
+
 pub fn apply(take network: Network, change: Change) -> Network {
+  claim result.flights == old network.flights
+  claim if has_room(old network.dependencies, [change]) {
+    result.dependencies == edited(old network.dependencies, [change])
+  }
+
   claim only_eases(old network.dependencies, result.dependencies)
   claim every d in old network.dependencies { d.line == change.line or result.dependencies.has(d) }
 
@@ -39,14 +63,42 @@ pub fn apply(take network: Network, change: Change) -> Network {
 
 pub type Refusal = no_such_line(Size) | not_an_aircraft(Size)
 
+// The line has a connection, which is an aircraft's unless it's to be dropped.
+pub spec fn can_make(dependencies: [Dependency], change: Change) -> Bool {
+  dependencies.first_where(d => d.line == change.line) is some(connection)
+    and (change.action == :drop or connection.kind == :aircraft)
+}
+
 // Makes the changes that a planner asked for, which name lines of the list as it was written.
 pub fn apply_all(listed: Network, requested: [Change]) -> Network {
+  claim succeeds == every change in requested { can_make(listed.dependencies, change) }
+  claim if fails :no_such_line(line) {
+    every d in listed.dependencies { d.line != line }
+  }
+
+  claim if fails :not_an_aircraft(line) {
+    any d in listed.dependencies { d.line == line and d.kind != :aircraft }
+  }
+
+  claim if succeeds { result.flights == listed.flights }
+  claim if succeeds and has_room(listed.dependencies, requested) {
+    result.dependencies == edited(listed.dependencies, requested)
+  }
+
   var network = copy listed
-  for change in requested {
+  for done, change in requested {
+    invariant if has_room(listed.dependencies, requested) {
+      network.dependencies == edited(listed.dependencies, requested[..done])
+    }
+
     connection = listed.dependencies.first_where(d => d.line == change.line)
       else fail Refusal.no_such_line(change.line)
     if not change.action.applies_to(connection) { fail Refusal.not_an_aircraft(change.line) }
     network = apply(network, change)
+    prove requested[..done + 1] == requested[..done] + [change]
+    proof if has_room(listed.dependencies, requested) {
+      one_more_edit(listed.dependencies, requested[..done], change)
+    }
   }
 
   network
