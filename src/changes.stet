@@ -2,7 +2,7 @@
 part proofs/changes
 
 import parallel
-import ./network { Dependency, Network }
+import ./network { Dependency, Network, is_in_line_order }
 import ./ratio { Ratio }
 import ./solver
 
@@ -71,6 +71,8 @@ pub spec fn can_make(dependencies: [Dependency], change: Change) -> Bool {
 
 // Makes the changes that a planner asked for, which name lines of the list as it was written.
 pub fn apply_all(listed: Network, requested: [Change]) -> Network {
+  proved require listed.is_valid(added_aircraft: 0)
+
   claim succeeds == every change in requested { can_make(listed.dependencies, change) }
   claim if fails :no_such_line(line) {
     every d in listed.dependencies { d.line != line }
@@ -80,27 +82,25 @@ pub fn apply_all(listed: Network, requested: [Change]) -> Network {
     any d in listed.dependencies { d.line == line and d.kind != :aircraft }
   }
 
-  claim if succeeds { result.flights == listed.flights }
-  claim if succeeds and has_room(listed.dependencies, requested) {
-    result.dependencies == edited(listed.dependencies, requested)
+  claim if succeeds {
+    result.flights == listed.flights
+      and result.dependencies == edited(listed.dependencies, requested)
+      and result.is_valid(added_aircraft: requested.size)
   }
 
   var network = copy listed
   for done, change in requested {
-    invariant if has_room(listed.dependencies, requested) {
-      network.dependencies == edited(listed.dependencies, requested[..done])
-    }
+    invariant network.dependencies == edited(listed.dependencies, requested[..done])
 
     connection = listed.dependencies.first_where(d => d.line == change.line)
       else fail Refusal.no_such_line(change.line)
     if not change.action.applies_to(connection) { fail Refusal.not_an_aircraft(change.line) }
     network = apply(network, change)
     prove requested[..done + 1] == requested[..done] + [change]
-    proof if has_room(listed.dependencies, requested) {
-      one_more_edit(listed.dependencies, requested[..done], change)
-    }
+    proof one_more_edit(listed.dependencies, requested[..done], change)
   }
 
+  proof edits_keep_it_valid(listed, requested, network, 0)
   network
 }
 

@@ -1,6 +1,8 @@
 // Reads a planner's list, which has a line such as `crew AI101 AI102 165 1` for each dependency.
 import unicode
-import ./network { Count, Dependency, Flight, Kind, Network, max_total }
+import ./network {
+  Count, Dependency, Flight, Kind, Network, is_in_line_order, max_total, names_known_flights,
+}
 
 pub table Mistake | message: Str {
   not_text        | "the line isn't UTF-8 text"
@@ -16,9 +18,13 @@ pub type Error = empty | on_line(line: Size, mistake: Mistake)
 
 // Flights are numbered in the order in which they're first named.
 pub fn parse(input: [u8]) -> Network {
+  claim if succeeds { result.is_valid(added_aircraft: 0) }
+
   var reader = Reader {}
   without_mark = input.strip_prefix("\u{feff}") else input
   for index, line in without_mark.split('\n').list() {
+    invariant reader.is_valid(lines_read: index)
+
     reader.add_line(index + 1, line) catch mistake { fail Error.on_line(index + 1, mistake) }
   }
 
@@ -34,7 +40,19 @@ type Reader {
   total_back: Int = 0,
 }
 
+spec fn Reader.is_valid(self, lines_read: Int) -> Bool {
+  every _, flight in @flights_by_key { flight < @flights.size }
+    and names_known_flights(@dependencies, @flights.size)
+    and is_in_line_order(@dependencies)
+    and every d in @dependencies { d.line <= lines_read }
+    and @total_minutes == @dependencies.sum(d => d.minutes)
+    and @total_back == @dependencies.sum(d => d.back)
+    and max(@total_minutes, @total_back) <= max_total
+}
+
 fn Reader.add_line(edit self, line: Size, bytes: [u8]) {
+  claim if (old self).is_valid(line - 1) and succeeds { @is_valid(line) }
+
   (before_comment, _) = bytes.cut('#')
   text = before_comment.utf8() else fail Mistake.not_text
   words = unicode.words(text)

@@ -25,6 +25,25 @@ pub data Dependency {
 
 pub data Network { flights: List<Text>, dependencies: List<Dependency> }
 
+pub spec fn names_known_flights(dependencies: [Dependency], flight_count: Int) -> Bool {
+  every d in dependencies { d.from < flight_count and d.to < flight_count }
+}
+
+// So a line names at most one dependency.
+pub spec fn is_in_line_order(dependencies: [Dependency]) -> Bool {
+  every j in 0..dependencies.size {
+    every i in 0..j { dependencies[i].line < dependencies[j].line }
+  }
+}
+
+// The network could come from a list, with at most this many aircraft added.
+pub spec fn Network.is_valid(self, added_aircraft: Int) -> Bool {
+  names_known_flights(@dependencies, @flights.size)
+    and is_in_line_order(@dependencies)
+    and @dependencies.sum(d => d.minutes) <= max_total
+    and @dependencies.sum(d => d.back) <= max_total + added_aircraft
+}
+
 // A graph with a node for each flight, in which an edge's number is its dependency's position.
 pub fn links(flight_count: Size, dependencies: [Dependency]) -> graph.Network {
   graph.Network.from_edges(flight_count, dependencies.map(d => (Int(d.from), Int(d.to))))

@@ -11,3 +11,40 @@ proof fn one_more_edit(dependencies: [Dependency], changes: [Change], next: Chan
     one_more_edit(dependencies[..dependencies.size - 1], changes, next)
   }
 }
+
+proof fn edits_keep_it_valid(before: Network, changes: [Change], after: Network, added: Int) {
+  require before.is_valid(added), has_room(before.dependencies, changes)
+  require after.flights == before.flights,
+    after.dependencies == edited(before.dependencies, changes)
+
+  claim after.is_valid(added + changes.size)
+
+  edits_keep_the_lines(before.dependencies, changes)
+  edited_totals(before.dependencies, changes)
+}
+
+proof fn edits_keep_the_lines(dependencies: [Dependency], changes: [Change]) {
+  require has_room(dependencies, changes), is_in_line_order(dependencies)
+
+  claim is_in_line_order(edited(dependencies, changes))
+  claim every kept in edited(dependencies, changes) {
+    any d in dependencies { d.line == kept.line and is_no_stricter(kept, d) }
+  }
+
+  if dependencies.size > 0 {
+    edits_keep_the_lines(dependencies[..dependencies.size - 1], changes)
+  }
+}
+
+proof fn edited_totals(dependencies: [Dependency], changes: [Change]) {
+  require has_room(dependencies, changes), is_in_line_order(dependencies)
+
+  spec last_line = if dependencies.last() is some(last) { Int(last.line) } else { -1 }
+  claim edited(dependencies, changes).sum(d => d.minutes) <= dependencies.sum(d => d.minutes)
+  claim edited(dependencies, changes).sum(d => d.back)
+    <= dependencies.sum(d => d.back) + changes.count(change => change.line <= last_line)
+
+  if dependencies.size > 0 {
+    edited_totals(dependencies[..dependencies.size - 1], changes)
+  }
+}
