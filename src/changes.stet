@@ -1,8 +1,10 @@
 // Adding an aircraft or dropping a connection, and what that does to the period.
-part proofs/changes
+part proofs/changes, proofs/stretches
 
 import parallel
-import ./network { Dependency, Network, is_in_line_order }
+import ./circuits { has_no_circuit, is_chain, is_circuit }
+import ./network { Dependency, Network, is_in_line_order, max_added }
+import ./optimality
 import ./ratio { Ratio }
 import ./solver
 
@@ -109,14 +111,46 @@ pub type Effect =
   | no_circuit_left
   | not_applicable  // An aircraft can't be added to a connection of crew or passengers.
 
+pub spec fn Effect.is_period_of(self, dependencies: [Dependency]) -> Bool {
+  opaque
+  match self {
+    :period(ratio) => optimality.is_greatest_ratio(dependencies, ratio)
+    :no_circuit_left => has_no_circuit(dependencies)
+    :not_applicable => false
+  }
+}
+
+// This is what the planner would get by editing that connection's line.
+pub spec fn Effect.is_right_for(
+  self,
+  dependencies: [Dependency],
+  action: Action,
+  connection: Dependency,
+) -> Bool {
+  if action == :add_aircraft and connection.kind != :aircraft { return self == :not_applicable }
+  change = Change { action, line: connection.line }
+  has_room(dependencies, [change]) and @is_period_of(edited(dependencies, [change]))
+}
+
 // What the action would do at each of these connections, by itself. The network must be workable.
 pub fn effects(network: Network, action: Action, connections: [Dependency]) -> List<Effect> {
+  proved require network.is_valid(max_added), every d in connections { network.dependencies.has(d) }
+
+  claim result.size == connections.size
+  claim every i, d in connections { result[i].is_right_for(network.dependencies, action, d) }
+
   stretches = unbranched_stretches(network, connections)
   found = parallel.map(stretches, stretch => effect(network, action, stretch))
 
   var all = List<Effect>()
   for i, stretch in stretches {
-    for step in stretch {
+    spec earlier = joined(stretches[..i])
+
+    invariant are_right(all, network.dependencies, action, earlier)
+
+    for at, step in stretch {
+      invariant are_right(all, network.dependencies, action, earlier + stretch[..at])
+
       all.push(if action.applies_to(step) { found[i] } else { :not_applicable })
     }
   }
@@ -127,15 +161,30 @@ pub fn effects(network: Network, action: Action, connections: [Dependency]) -> L
 // Groups consecutive connections that meet at a flight which has no others. They lie on the same
 // circuits, so a change has the same effect at each, and it only has to be solved once.
 fn unbranched_stretches(network: Network, connections: [Dependency]) -> List<List<Dependency>> {
+  proved require every d in connections { network.dependencies.has(d) }
+
+  claim joined(result) == connections
+  claim every stretch in result { is_stretch(network.dependencies, stretch) }
+
   var degrees = List.filled(network.flights.size, 0)
-  for dependency in network.dependencies {
+  for done, dependency in network.dependencies {
+    invariant every flight, n in degrees { n == degree(network.dependencies[..done], flight) }
+
     degrees[dependency.from] += 1
     degrees[dependency.to] += 1
   }
 
   var stretches = List<List<Dependency>>()
   for i, step in connections {
+    invariant joined(stretches) == connections[..i]
+    invariant every stretch in stretches { is_stretch(network.dependencies, stretch) }
+    invariant i == 0 or (stretches.last() is some(latest) and latest.has(connections[i - 1]))
+
     continues = i > 0 and connections[i - 1].to == step.from and degrees[step.from] == 2
+    proof if continues {
+      stretch_grows(network.dependencies, stretches[stretches.size - 1], connections[i - 1], step)
+    }
+
     if continues { stretches[stretches.size - 1].push(step) } else { stretches.push([step]) }
   }
 
@@ -143,9 +192,32 @@ fn unbranched_stretches(network: Network, connections: [Dependency]) -> List<Lis
 }
 
 fn effect(network: Network, action: Action, stretch: [Dependency]) -> Effect {
+  proved require network.is_valid(max_added), is_stretch(network.dependencies, stretch)
+
+  claim every step in stretch {
+    if action.applies_to(step) { result.is_right_for(network.dependencies, action, step) }
+  }
+
   connection = stretch.first_where(step => action.applies_to(step)) else return :not_applicable
   changed = apply(network, Change { action, line: connection.line })
   :workable(solution) = solver.solve(changed) else panic("a change never closes a circle")
+  found = period_of(solution)
+  prove every step in stretch {
+    if action.applies_to(step) { found.is_right_for(network.dependencies, action, step) }
+  } by {
+    effect_is_shared(network.dependencies, action, connection, step, found)
+  }
+
+  found
+}
+
+fn period_of(solution: solver.Solution) -> Effect {
+  claim every dependencies: List<Dependency> {
+    if solution.solves(dependencies) { result.is_period_of(dependencies) }
+  } by {
+    optimality.period_is_the_greatest_ratio(dependencies, solution)
+  }
+
   if solution.critical is none { :no_circuit_left } else { :period(solution.timetable.ratio()) }
 }
 

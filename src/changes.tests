@@ -1,7 +1,7 @@
 import random
 import ./listing { parse }
 import ./model
-import ./samples { Links, random_links, workable_network_of }
+import ./samples { Links, random_links, with_stops, workable_network_of }
 
 fn expect_period_of(edited: Network, found: Effect) {
   if model.greatest_ratio(edited) is some((minutes, repetitions)) {
@@ -50,6 +50,20 @@ test "and on a rotation that a shortcut splits into stretches" {
     crew     {each("a", "b", "c")} {each("c", "d", "e")} {each(50, 600)} 1
     """
   expect_same_as_editing(parse(list))
+}
+
+test "and on long unbranched stretches, of mixed kinds" (seed: u64) {
+  var rng = random.new(seed)
+  network = with_stops(workable_network_of(random_links(edit rng)[..5]), edit rng)
+  expect unbranched_stretches(network, network.dependencies).size <= 5
+  expect_same_as_editing(network)
+}
+
+test "and on a rotation that's one stretch, wherever its aircraft are" {
+  (first, second) = (each("aircraft", "crew"), each("aircraft", "crew"))
+  network = parse("{first} a b 70 0\n{second} b c 0 2\naircraft c d 45 0\ncrew d a 10 1")
+  expect unbranched_stretches(network, network.dependencies).size == 1
+  expect_same_as_editing(network)
 }
 
 test "no one change helps when another circuit ties with the critical one" {

@@ -5,6 +5,9 @@ import graph
 // an Int, and every product of two totals within an i128.
 pub const max_total = 1_000_000_000_000_000_000
 
+// No list of changes is longer than this, so no more aircraft can be added.
+pub const max_added = 1 << 56
+
 pub type Count = Int where it >= 0
 
 // A flight's position in `Network.flights`.

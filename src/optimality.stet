@@ -1,7 +1,8 @@
 // Why a solution can't be improved on. These are proofs, and none of them runs.
-import ./changes { Change, apply, only_eases }
+import ./changes { Change, Effect, apply, only_eases }
 import ./circuits { is_chain, is_circuit }
 import ./network { Dependency, Network }
+import ./ratio { Ratio, ordered_through }
 import ./solver { Solution }
 
 // Any timetable at all, with no limit on the size of its numbers or on how fine its ticks are.
@@ -36,6 +37,79 @@ pub proof fn no_circuit_has_a_greater_ratio(
     <= circuit.sum(step => step.back) * solution.timetable.period
 
   waits_add_up(circuit, as_rival(solution))
+}
+
+// Positive if these steps' minutes don't fit in their repetitions at that period, and 0 if they fit
+// exactly.
+pub spec fn excess(steps: [Dependency], period: Ratio) -> Int {
+  steps.sum(step => step.minutes) * period.repetitions
+    - steps.sum(step => step.back) * period.minutes
+}
+
+// Some circuit has this ratio, and none has a greater one.
+pub spec fn is_greatest_ratio(dependencies: [Dependency], ratio: Ratio) -> Bool {
+  is_reached = any steps: List<Dependency> {
+    is_circuit(dependencies, steps)
+      and steps.sum(step => step.back) > 0
+      and excess(steps, ratio) == 0
+  }
+
+  is_reached and every steps: List<Dependency> {
+    if is_circuit(dependencies, steps) { excess(steps, ratio) <= 0 }
+  }
+}
+
+pub proof fn period_is_the_greatest_ratio(dependencies: [Dependency], solution: Solution) {
+  claim if solution.solves(dependencies) and solution.critical is not none {
+    is_greatest_ratio(dependencies, solution.timetable.ratio())
+  }
+
+  if not solution.solves(dependencies) { return }
+  prove every steps: List<Dependency> {
+    if is_circuit(dependencies, steps) { excess(steps, solution.timetable.ratio()) <= 0 }
+  } by {
+    no_circuit_has_a_greater_ratio(dependencies, solution, steps)
+  }
+}
+
+// A figure in the what-if table is the period in the report for the edited list.
+pub proof fn an_effect_agrees_with_solving(
+  dependencies: [Dependency],
+  effect: Effect,
+  solution: Solution,
+) {
+  require effect.is_period_of(dependencies), solution.solves(dependencies)
+
+  claim if solution.critical is none {
+    effect == :no_circuit_left
+  } else {
+    effect is :period(ratio)
+      and ratio.minutes * solution.timetable.ticks_per_minute
+        == solution.timetable.period * ratio.repetitions
+  }
+
+  period_is_the_greatest_ratio(dependencies, solution)
+  unfold effect.is_period_of(dependencies)
+  if solution.critical is not none and effect is :period(shown) {
+    greatest_ratio_is_unique(dependencies, shown, solution.timetable.ratio())
+    greatest_ratio_is_unique(dependencies, solution.timetable.ratio(), shown)
+  }
+}
+
+proof fn greatest_ratio_is_unique(dependencies: [Dependency], first: Ratio, second: Ratio) {
+  require is_greatest_ratio(dependencies, first), is_greatest_ratio(dependencies, second)
+
+  claim first.minutes * second.repetitions <= second.minutes * first.repetitions
+
+  prove every steps: List<Dependency> {
+    if steps.sum(step => step.back) > 0
+        and excess(steps, first) == 0
+        and excess(steps, second) <= 0 {
+      first.minutes * second.repetitions <= second.minutes * first.repetitions
+    }
+  } by {
+    ordered_through(first, steps.sum(step => step.minutes), steps.sum(step => step.back), second)
+  }
 }
 
 pub spec fn is_no_longer(first: Solution, second: Solution) -> Bool {

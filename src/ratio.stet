@@ -9,6 +9,15 @@ pub fn Ratio.exceeds(self, other: Ratio) -> Bool {
   i128(@minutes) * other.repetitions > i128(other.minutes) * @repetitions
 }
 
+// Two ratios are in order if `minutes / repetitions` lies between them.
+pub proof fn ordered_through(low: Ratio, minutes: Int, repetitions: Int, high: Ratio) {
+  require repetitions > 0
+  require low.minutes * repetitions <= minutes * low.repetitions
+  require minutes * high.repetitions <= high.minutes * repetitions
+
+  claim low.minutes * high.repetitions <= high.minutes * low.repetitions
+}
+
 pub fn Ratio.in_lowest_terms(self) -> Ratio {
   divisor = @minutes.gcd(@repetitions)
   Ratio { minutes: @minutes / divisor, repetitions: @repetitions / divisor }

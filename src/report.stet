@@ -1,12 +1,18 @@
 // Words an answer for the planner. Each section ends with a line break.
 import unicode { Align, format_table }
 import ./changes { Change, Effect, effects }
-import ./network { Dependency, Network }
+import ./network { Dependency, Network, max_added }
 import ./solver { Outcome, Solution }
 import ./times { as_hours, as_minutes, lined_up }
 import ./timetable { Timetable }
 
 pub fn answer(network: Network, outcome: Outcome, with_effects: Bool) -> Text {
+  proved require network.is_valid(max_added)
+  proved require match outcome {
+    :impossible(circle) => solver.is_deadlock(network.dependencies, circle)
+    :workable(solution) => solution.solves(network.dependencies)
+  }
+
   match outcome {
     :impossible(circle) => impossible(network, circle)
     :workable(solution) => workable(network, solution, with_effects)
@@ -36,6 +42,8 @@ fn impossible(network: Network, circle: [Dependency]) -> Text {
 }
 
 fn workable(network: Network, solution: Solution, with_effects: Bool) -> Text {
+  proved require network.is_valid(max_added), solution.solves(network.dependencies)
+
   var sections: List<Text> = [
     period_section(network, solution),
     timetable_section(network, solution.timetable),
@@ -85,6 +93,8 @@ fn slack_section(network: Network, timetable: Timetable) -> Text {
 }
 
 fn effects_section(network: Network, critical: [Dependency]) -> Text {
+  proved require network.is_valid(max_added), every d in critical { network.dependencies.has(d) }
+
   columns = [
     effects_column("Add aircraft", effects(network, :add_aircraft, critical)),
     effects_column("Drop", effects(network, :drop, critical)),

@@ -42,3 +42,21 @@ pub fn random_links(edit rng: random.Rng) -> List<Link> {
     back: rng.below(4),
   })
 }
+
+// Turns each dependency into an unbranched stretch of 3 to 6 legs, through new flights.
+pub fn with_stops(network: Network, edit rng: random.Rng) -> Network {
+  var flights = network.flights, legs = List<Dependency>()
+  for dependency in network.dependencies {
+    var from = dependency.from
+    for stops_left in reverse 0..3 + rng.below(4) {
+      to = if stops_left == 0 { dependency.to } else { flights.size }
+      if stops_left > 0 { flights.push("stop {to}") }
+      kind = Kind.all[rng.below(3)]
+      back = if stops_left == 0 { dependency.back } else { rng.below(2) }
+      legs.push(Dependency { line: legs.size + 1, kind, from, to, minutes: rng.below(13), back })
+      from = to
+    }
+  }
+
+  Network { flights, dependencies: legs }
+}
