@@ -6,9 +6,9 @@
 // can't get any shorter.
 //
 // Each such change makes some flights' chains reach further back, and none less far, so it ends.
-import graph
+import ./adjacency { Adjacency }
 import ./agenda { Agenda }
-import ./network { Dependency, Flight, links }
+import ./network { Dependency, Flight }
 import ./ratio { Ratio }
 
 pub data Proposal {
@@ -43,19 +43,19 @@ fn Chain.followed_by(self, dependency: Dependency) -> Chain {
 
 type Search {
   dependencies: [Dependency],
-  leaving: graph.Network,
-  arriving: graph.Network,
+  leaving: List<List<Size>>,
+  arriving: List<List<Size>>,
   holders: List<Size?>,  // For each flight, the position of the dependency that holds it up.
   chains: List<Chain>,
   agenda: Agenda,  // The period at which each dependency runs out of slack.
 }
 
 fn Search.new(dependencies: [Dependency], order: [Flight]) -> Search {
-  leaving = links(order.size, dependencies)
+  Adjacency { leaving, arriving } = Adjacency(order.size, dependencies)
   var search = Search {
     dependencies,
-    arriving: leaving.reversed(),
     leaving,
+    arriving,
     holders: List.filled(order.size, none),
     chains: List.filled(order.size, Chain { minutes: 0, back: 0 }),
     agenda: Agenda(dependencies.size),
@@ -67,7 +67,7 @@ fn Search.new(dependencies: [Dependency], order: [Flight]) -> Search {
 }
 
 fn Search.wait_within_repetition(edit self, flight: Flight) {
-  for position in @arriving.out_edges(flight) {
+  for position in @arriving[flight] {
     dependency = @dependencies[position]
     chain = @chains[dependency.from].followed_by(dependency)
     if dependency.back == 0 and chain.minutes > @chains[flight].minutes {
@@ -90,9 +90,9 @@ fn Search.tight_at(self, position: Size) -> Ratio? {
 fn Search.flights_held_by(self, flight: Flight) -> List<Flight> {
   var held: List<Flight> = [flight], visited = 0
   while visited < held.size {
-    for position in @leaving.out_edges(held[visited]) {
+    for position in @leaving[held[visited]] {
       next = @dependencies[position].to
-      if @holders[next] == Size(position) { held.push(next) }
+      if @holders[next] == position { held.push(next) }
     }
 
     visited += 1
@@ -110,8 +110,8 @@ fn Search.hold(edit self, held: [Flight], position: Size) {
   }
 
   for flight in held {
-    for affected in @arriving.out_edges(flight) { @agenda.set(affected, @tight_at(affected)) }
-    for affected in @leaving.out_edges(flight) { @agenda.set(affected, @tight_at(affected)) }
+    for affected in @arriving[flight] { @agenda.set(affected, @tight_at(affected)) }
+    for affected in @leaving[flight] { @agenda.set(affected, @tight_at(affected)) }
   }
 }
 
