@@ -200,6 +200,7 @@ fn effect(network: Network, action: Action, stretch: [Dependency]) -> Effect {
 
   connection = stretch.first_where(step => action.applies_to(step)) else return :not_applicable
   changed = apply(network, Change { action, line: connection.line })
+  proof edits_keep_it_valid(network, [Change { action, line: connection.line }], changed, max_added)
   :workable(solution) = solver.solve(changed) else panic("a change never closes a circle")
   found = period_of(solution)
   prove every step in stretch {

@@ -37,6 +37,15 @@ fn joins_up(steps: [Dependency]) -> Bool {
   steps.size > 0 and steps[steps.size - 1].to == steps[0].from
 }
 
+pub spec fn place_in(order: [Flight], flight: Int) -> Int {
+  order.find_where(other => other == flight) else 0
+}
+
+pub spec fn has_each_flight_once(order: [Flight]) -> Bool {
+  every place, flight in order { flight < order.size and place_in(order, flight) == place }
+    and every flight in 0..order.size { order[place_in(order, flight)] == flight }
+}
+
 pub type Order =
   | sorted(List<Flight>)        // Each flight comes after those that it waits for.
   | circular(List<Dependency>)  // This circuit rules out any such order.
@@ -44,6 +53,11 @@ pub type Order =
 pub fn sort(flight_count: Size, dependencies: [Dependency]) -> Order {
   claim if result is :circular(steps) { is_circuit(dependencies, steps) }
   claim if result is :sorted(_) { has_no_circuit(dependencies) }
+  claim if result is :sorted(flights) {
+    flights.size == flight_count
+      and has_each_flight_once(flights)
+      and every d in dependencies { place_in(flights, d.from) < place_in(flights, d.to) }
+  }
 
   last_first = links(flight_count, dependencies).graph.reverse_toposort() catch cycle {
     return :circular(checked_circuit(dependencies, positions_around(dependencies, cycle.nodes)))
@@ -51,9 +65,28 @@ pub fn sort(flight_count: Size, dependencies: [Dependency]) -> Order {
 
   order = last_first.reversed().map(flight => Flight(flight))
   var ranks = List.filled(flight_count, 0)
-  for rank, flight in order { ranks[flight] = rank }
+  prove every flight in 0..flight_count { order.has(flight) }
+  proof none_is_repeated(order)
+  for rank, flight in order {
+    invariant ranks.size == flight_count and every done in 0..rank { ranks[order[done]] == done }
+
+    ranks[flight] = rank
+  }
+
+  prove every flight in 0..flight_count { ranks[flight] == place_in(order, flight) }
   if not all_lead_upward(dependencies, ranks) { panic("the flights are out of order") }
   :sorted(order)
+}
+
+proof fn none_is_repeated(order: [Flight]) {
+  require every flight in order { flight < order.size }
+  require every flight in 0..order.size {
+    any other in order { other == flight }
+  }
+
+  claim has_each_flight_once(order)
+
+  pigeonhole(range_list(0, order.size), flight => flight, order.map(flight => Int(flight)))
 }
 
 fn all_lead_upward(dependencies: [Dependency], ranks: [Int]) -> Bool {

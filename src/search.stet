@@ -6,9 +6,12 @@
 // can't get any shorter.
 //
 // Each such change makes some flights' chains reach further back, and none less far, so it ends.
-import ./adjacency { Adjacency }
+part proofs/search_state
+
+import ./adjacency { Adjacency, lists_arriving, lists_leaving }
 import ./agenda { Agenda }
-import ./network { Dependency, Flight }
+import ./circuits { has_each_flight_once, has_no_circuit, is_chain, is_circuit, place_in }
+import ./network { Dependency, Flight, max_total, names_known_flights }
 import ./ratio { Ratio }
 
 pub data Proposal {
@@ -17,10 +20,29 @@ pub data Proposal {
   circuit: List<Size>?,    // Positions in the list of dependencies.
 }
 
-// In `order`, each flight comes after those that it waits for within its own repetition.
+// This leaves room for added aircraft, and four times as much still fits in an Int.
+const max_chain = 2 * max_total
+
+pub spec fn totals_fit(dependencies: [Dependency]) -> Bool {
+  dependencies.sum(d => d.minutes) <= max_chain and dependencies.sum(d => d.back) <= max_chain
+}
+
+// Each flight comes after those that it waits for within its own repetition.
+pub spec fn is_waiting_order(dependencies: [Dependency], order: [Flight]) -> Bool {
+  has_each_flight_once(order)
+    and names_known_flights(dependencies, order.size)
+    and every d in dependencies {
+      d.back > 0 or place_in(order, d.from) < place_in(order, d.to)
+    }
+}
+
 pub fn propose(dependencies: [Dependency], order: [Flight]) -> Proposal {
+  proved require totals_fit(dependencies), is_waiting_order(dependencies, order)
+
   var search = Search(dependencies, order)
   while search.agenda.first() is some(next) {
+    invariant search.dependencies == dependencies and search.is_consistent()
+
     tight = dependencies[next.position]
     held = search.flights_held_by(tight.to)
     if held.has(tight.from) {
@@ -48,9 +70,22 @@ type Search {
   holders: List<Size?>,  // For each flight, the position of the dependency that holds it up.
   chains: List<Chain>,
   agenda: Agenda,  // The period at which each dependency runs out of slack.
+  ranks: ProofOnly<Ranks>,
 }
+  claim @leaving.size == @chains.size, @arriving.size == @chains.size
+  claim @holders.size == @chains.size, @ranks.of.size == @chains.size
+  claim @agenda.periods().size == @dependencies.size
+  claim names_known_flights(@dependencies, @chains.size), totals_fit(@dependencies)
+  claim lists_leaving(@leaving, @dependencies), lists_arriving(@arriving, @dependencies)
+  claim is_forest(@dependencies, @holders, @ranks)
 
 fn Search.new(dependencies: [Dependency], order: [Flight]) -> Search {
+  proved require totals_fit(dependencies), is_waiting_order(dependencies, order)
+
+  claim never panics
+  claim result.dependencies == dependencies and result.chains.size == order.size
+  claim result.is_consistent() and result.has_waited_below(order.size)
+
   Adjacency { leaving, arriving } = Adjacency(order.size, dependencies)
   var search = Search {
     dependencies,
@@ -59,15 +94,51 @@ fn Search.new(dependencies: [Dependency], order: [Flight]) -> Search {
     holders: List.filled(order.size, none),
     chains: List.filled(order.size, Chain { minutes: 0, back: 0 }),
     agenda: Agenda(dependencies.size),
+    ranks: proof_only(ranks_in(order)),
   }
 
-  for flight in order { search.wait_within_repetition(flight) }
-  for position in 0..dependencies.size { search.agenda.set(position, search.tight_at(position)) }
+  for place, flight in order {
+    invariant search.dependencies == dependencies and search.ranks == ranks_in(order)
+    invariant search.chains_follow_holders() and search.has_waited_below(place)
+
+    prove search.ranks.of[flight] == place
+    search.wait_within_repetition(flight)
+  }
+
+  proof all_chains_fit(search)
+  for position in 0..dependencies.size {
+    invariant search.agenda.periods().size == dependencies.size
+    invariant every done in 0..position { search.is_current_at(done) }
+
+    search.agenda.set(position, search.tight_at(position))
+  }
+
   search
 }
 
 fn Search.wait_within_repetition(edit self, flight: Flight) {
-  for position in @arriving[flight] {
+  proved require flight < @chains.size,
+    @chains_follow_holders(),
+    @has_waited_below(@ranks.of[flight])
+  proved require every other, rank in @ranks.of { other == flight or rank != @ranks.of[flight] }
+  proved require every d in @dependencies { d.back > 0 or @ranks.of[d.from] < @ranks.of[d.to] }
+
+  claim never panics
+  claim @chains_follow_holders() and @has_waited_below((old @ranks).of[flight] + 1)
+
+  for done, position in @arriving[flight] {
+    invariant is_forest(@dependencies, @holders, @ranks) and @chains_follow_holders()
+    invariant every other in 0..@chains.size {
+      other == flight
+        or (@chains[other] == (old @chains)[other] and @holders[other] == (old @holders)[other])
+    }
+
+    invariant @chains[flight].back == 0
+    invariant every at in @arriving[flight][..done] {
+      @dependencies[at].back > 0 or minutes_gained(@chains, @dependencies[at]) <= 0
+    }
+
+    proof all_chains_fit(self)
     dependency = @dependencies[position]
     chain = @chains[dependency.from].followed_by(dependency)
     if dependency.back == 0 and chain.minutes > @chains[flight].minutes {
@@ -79,6 +150,11 @@ fn Search.wait_within_repetition(edit self, flight: Flight) {
 
 // The period at which a dependency runs out of slack, or none if it never does.
 fn Search.tight_at(self, position: Size) -> Ratio? {
+  proved require position < @dependencies.size, @chains_fit()
+
+  claim never panics
+  claim is_tight_at(@chains, @dependencies[position], result)
+
   dependency = @dependencies[position]
   rival = @chains[dependency.from].followed_by(dependency)
   minutes = rival.minutes - @chains[dependency.to].minutes
@@ -88,10 +164,34 @@ fn Search.tight_at(self, position: Size) -> Ratio? {
 
 // The flight and all that it holds up, directly or not. Each comes after the one that holds it.
 fn Search.flights_held_by(self, flight: Flight) -> List<Flight> {
+  proved require flight < @chains.size
+
+  claim never panics
+  claim terminates
+  claim @is_subtree(result, flight)
+
   var held: List<Flight> = [flight], visited = 0
   while visited < held.size {
-    for position in @leaving[held[visited]] {
+    invariant 0 <= visited <= held.size and @is_part_of_subtree(held, flight)
+    invariant every other in 0..@chains.size {
+      held.has(other) == (other == flight or @is_child_of(other, held[..visited]))
+    }
+
+    decreases @chains.size - visited
+
+    spec (parent, earlier) = (held[visited], held[..visited])
+    proof pigeonhole_in_range(held, other => other, 0, @chains.size)
+    for done, position in @leaving[held[visited]] {
+      invariant visited < held.size and held[visited] == parent and held[..visited] == earlier
+      invariant @is_part_of_subtree(held, flight)
+      invariant every other in 0..@chains.size {
+        is_new = @holders[other] is some(at) and @leaving[parent][..done].has(at)
+        held.has(other) == (other == flight or @is_child_of(other, earlier) or is_new)
+      }
+
       next = @dependencies[position].to
+      proof held_flights_rank_higher(self, parent, flight)
+      prove if @holders[next] == position { @parent(next) == parent and not held.has(next) }
       if @holders[next] == position { held.push(next) }
     }
 
@@ -103,15 +203,62 @@ fn Search.flights_held_by(self, flight: Flight) -> List<Flight> {
 
 // Has the dependency at `position` hold up the first of these flights, which holds up the rest.
 fn Search.hold(edit self, held: [Flight], position: Size) {
+  proved require @is_consistent(), @can_hold(held, position)
+
+  claim never panics
+  claim @is_consistent()
+  claim is_shifted(old @chains, @chains, held, @dependencies[position])
+
+  spec before = self
+  spec tight = @dependencies[position]
   @holders[held[0]] = position
-  for flight in held {
+  @ranks = proof_only(@ranks.lifted(held, tight.from))
+  proof still_a_forest(before, held, position)
+  for done, flight in held {
+    invariant is_shifted(before.chains, @chains, held[..done], tight)
+
     holder = @dependencies[@holder_of(flight)]
+    prove not held[..done].has(flight) and holder.to == flight
+    prove if done == 0 {
+      holder == tight
+    } else {
+      held[..done].has(holder.from)
+        and minutes_gained(before.chains, holder) == 0
+        and back_gained(before.chains, holder) == 0
+    }
+
     @chains[flight] = @chains[holder.from].followed_by(holder)
   }
 
-  for flight in held {
-    for affected in @arriving[flight] { @agenda.set(affected, @tight_at(affected)) }
-    for affected in @leaving[flight] { @agenda.set(affected, @tight_at(affected)) }
+  proof chains_still_follow(before, self, held, position)
+  proof all_chains_fit(self)
+  @reschedule_around(held)
+}
+
+fn Search.reschedule_around(edit self, flights: [Flight]) {
+  proved require @chains_fit(), every flight in flights { flight < @chains.size }
+  proved require @is_current_except_around(flights)
+
+  claim never panics
+  claim every position in 0..@dependencies.size { @is_current_at(position) }
+
+  for i, flight in flights {
+    invariant @is_current_except_around(flights[i..])
+
+    for done, affected in @arriving[flight] {
+      invariant @is_current_except_around(flights[i..])
+      invariant every position in @arriving[flight][..done] { @is_current_at(position) }
+
+      @agenda.set(affected, @tight_at(affected))
+    }
+
+    for done, affected in @leaving[flight] {
+      invariant @is_current_except_around(flights[i..])
+      invariant every position in @arriving[flight] { @is_current_at(position) }
+      invariant every position in @leaving[flight][..done] { @is_current_at(position) }
+
+      @agenda.set(affected, @tight_at(affected))
+    }
   }
 }
 

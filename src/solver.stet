@@ -1,6 +1,6 @@
 // Solves a network. The search proposes an answer, and it's only returned once it has been checked.
 import ./circuits { has_no_circuit, is_circuit }
-import ./network { Dependency, Network }
+import ./network { Dependency, Network, max_added }
 import ./search
 import ./timetable { Timetable }
 
@@ -33,6 +33,8 @@ pub spec fn is_deadlock(dependencies: [Dependency], steps: [Dependency]) -> Bool
 }
 
 pub fn solve(network: Network) -> Outcome {
+  proved require network.is_valid(max_added + 1)  // The what-if table adds one more.
+
   claim if result is :workable(solution) { solution.solves(network.dependencies) }
   claim if result is :impossible(circle) { is_deadlock(network.dependencies, circle) }
   claim every circle: List<Dependency> {
