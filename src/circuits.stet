@@ -18,6 +18,17 @@ pub spec fn has_no_circuit(dependencies: [Dependency]) -> Bool {
   every steps: List<Dependency> { not is_circuit(dependencies, steps) }
 }
 
+pub spec fn steps_at(dependencies: [Dependency], positions: [Size]) -> [Dependency] {
+  require every position in positions { position < dependencies.size }
+
+  positions.map(position => dependencies[position])
+}
+
+pub spec fn is_circuit_at(dependencies: [Dependency], positions: [Size]) -> Bool {
+  every position in positions { position < dependencies.size }
+    and is_circuit(dependencies, steps_at(dependencies, positions))
+}
+
 // Returns the dependencies at these positions, going round from the one that was listed first.
 // Panics unless they form a circuit.
 pub fn checked_circuit(dependencies: [Dependency], positions: [Size]) -> List<Dependency> {
@@ -96,14 +107,21 @@ fn all_lead_upward(dependencies: [Dependency], ranks: [Int]) -> Bool {
     if ranks[d.from] >= ranks[d.to] { return false }
   }
 
-  prove every steps: List<Dependency> { not is_circuit(dependencies, steps) } by {
-    chain_climbs(steps, ranks)
-  }
-
+  proof no_circuit_only_climbs(dependencies, ranks)
   true
 }
 
-spec fn rank_of(flight: Flight, ranks: [Int]) -> Int { ranks.get(flight) else 0 }
+pub spec fn rank_of(flight: Flight, ranks: [Int]) -> Int { ranks.get(flight) else 0 }
+
+pub proof fn no_circuit_only_climbs(dependencies: [Dependency], ranks: [Int]) {
+  require every d in dependencies { rank_of(d.from, ranks) < rank_of(d.to, ranks) }
+
+  claim has_no_circuit(dependencies)
+
+  prove every steps: List<Dependency> { not is_circuit(dependencies, steps) } by {
+    chain_climbs(steps, ranks)
+  }
+}
 
 // A chain whose every step leads upward can't end where it began.
 proof fn chain_climbs(steps: [Dependency], ranks: [Int]) {

@@ -4,6 +4,7 @@ import ./circuits { is_chain, is_circuit }
 import ./network { Dependency, Network }
 import ./ratio { Ratio, ordered_through }
 import ./solver { Solution }
+import ./timetable { Timetable }
 
 // Any timetable at all, with no limit on the size of its numbers or on how fine its ticks are.
 pub spec data Rival { ticks_per_minute: Int, period: Int, departures: List<Int> }
@@ -14,6 +15,26 @@ pub spec fn Rival.departure(self, flight: Int) -> Int { @departures.get(flight) 
 pub spec fn Rival.meets(self, dependencies: [Dependency]) -> Bool {
   @ticks_per_minute > 0 and every d in dependencies {
     @departure(d.to) + d.back * @period >= @departure(d.from) + d.minutes * @ticks_per_minute
+  }
+}
+
+// It works at the same period, and has no flight before minute 0.
+pub spec fn Rival.competes_with(self, timetable: Timetable, dependencies: [Dependency]) -> Bool {
+  @meets(dependencies)
+    and @period * timetable.ticks_per_minute == timetable.period * @ticks_per_minute
+    and every time in @departures { time >= 0 }
+}
+
+pub spec fn Rival.is_nowhere_ahead_of(self, timetable: Timetable) -> Bool {
+  every flight, time in timetable.departures {
+    @departure(flight) * timetable.ticks_per_minute >= time * @ticks_per_minute
+  }
+}
+
+// Each flight leaves as early as it can from minute 0.
+pub spec fn is_earliest(dependencies: [Dependency], timetable: Timetable) -> Bool {
+  every time in timetable.departures { time >= 0 } and every rival: Rival {
+    if rival.competes_with(timetable, dependencies) { rival.is_nowhere_ahead_of(timetable) }
   }
 }
 

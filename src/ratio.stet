@@ -18,7 +18,14 @@ pub proof fn ordered_through(low: Ratio, minutes: Int, repetitions: Int, high: R
   claim low.minutes * high.repetitions <= high.minutes * low.repetitions
 }
 
+pub spec fn Ratio.is_equal_to(self, other: Ratio) -> Bool {
+  @minutes * other.repetitions == other.minutes * @repetitions
+}
+
 pub fn Ratio.in_lowest_terms(self) -> Ratio {
+  claim never panics
+  claim @is_equal_to(result)
+
   divisor = @minutes.gcd(@repetitions)
   Ratio { minutes: @minutes / divisor, repetitions: @repetitions / divisor }
 }

@@ -6,13 +6,17 @@
 // can't get any shorter.
 //
 // Each such change makes some flights' chains reach further back, and none less far, so it ends.
-part proofs/search_state
+part proofs/search_answer, proofs/search_state
 
 import ./adjacency { Adjacency, lists_arriving, lists_leaving }
 import ./agenda { Agenda }
-import ./circuits { has_each_flight_once, has_no_circuit, is_chain, is_circuit, place_in }
+import ./circuits {
+  has_each_flight_once, has_no_circuit, is_chain, is_circuit_at, place_in, steps_at,
+}
 import ./network { Dependency, Flight, max_total, names_known_flights }
+import ./optimality { Rival, is_earliest }
 import ./ratio { Ratio }
+import ./timetable { Timetable }
 
 pub data Proposal {
   period: Ratio,
@@ -36,23 +40,72 @@ pub spec fn is_waiting_order(dependencies: [Dependency], order: [Flight]) -> Boo
     }
 }
 
+pub spec fn Proposal.timetable(self) -> Timetable {
+  Timetable {
+    ticks_per_minute: @period.repetitions,
+    period: @period.minutes,
+    departures: @departures,
+  }
+}
+
+pub spec fn Proposal.has_right_timetable(self, dependencies: [Dependency]) -> Bool {
+  every d in dependencies { @timetable().satisfies(d) }
+    and is_earliest(dependencies, @timetable())
+    and @timetable().has_room_for_slack()
+}
+
+pub spec fn Proposal.has_right_circuit(self, dependencies: [Dependency]) -> Bool {
+  positions = @circuit else return has_no_circuit(dependencies) and @period.minutes == 0
+  is_circuit_at(dependencies, positions) and has_ratio(steps_at(dependencies, positions), @period)
+}
+
+// The totals of these steps fit in an Int, and their ratio is that period.
+pub spec fn has_ratio(steps: [Dependency], period: Ratio) -> Bool {
+  minutes = steps.sum(step => step.minutes)
+  repetitions = steps.sum(step => step.back)
+  minutes <= Int.max_value()
+    and 0 < repetitions <= Int.max_value()
+    and period.minutes * repetitions == minutes * period.repetitions
+}
+
+const no_period = Ratio { minutes: 0, repetitions: 1 }
+
 pub fn propose(dependencies: [Dependency], order: [Flight]) -> Proposal {
   proved require totals_fit(dependencies), is_waiting_order(dependencies, order)
 
+  claim never panics
+  claim terminates
+  claim result.departures.size == order.size
+  claim result.has_right_timetable(dependencies)
+  claim result.has_right_circuit(dependencies)
+
   var search = Search(dependencies, order)
+  spec var reached = starting_period()
   while search.agenda.first() is some(next) {
-    invariant search.dependencies == dependencies and search.is_consistent()
+    invariant search.dependencies == dependencies and search.chains.size == order.size
+    invariant search.is_consistent() and search.works_at(reached)
+    decreases room_left(search.chains)
 
     tight = dependencies[next.position]
+    prove search.is_current_at(next.position) and is_met(search.chains, tight, reached)
+    proof works_down_to(search, reached, next.period)
+    spec reached = next.period
+
     held = search.flights_held_by(tight.to)
     if held.has(tight.from) {
-      return search.proposal(next.period.in_lowest_terms(), search.circuit_closed_by(next.position))
+      period = next.period.in_lowest_terms()
+      proof works_at_an_equal_period(search, next.period, period)
+      return search.proposal(period, search.circuit_closed_by(next.position))
     }
 
+    spec before = search
     search.hold(held, next.position)
+    proof works_after_holding(before, search, held, tight, reached)
   }
 
-  search.proposal(Ratio { minutes: 0, repetitions: 1 }, none)
+  proof works_down_to(search, reached, no_period)
+  proof an_empty_agenda_means_no_circuit(search, order)
+  search.proposal(no_period, none)
 }
 
 // The totals along the chain of dependencies that holds up a flight. At a period p, that flight
@@ -208,6 +261,7 @@ fn Search.hold(edit self, held: [Flight], position: Size) {
   claim never panics
   claim @is_consistent()
   claim is_shifted(old @chains, @chains, held, @dependencies[position])
+  claim room_left(@chains) < room_left(old @chains)
 
   spec before = self
   spec tight = @dependencies[position]
@@ -216,6 +270,7 @@ fn Search.hold(edit self, held: [Flight], position: Size) {
   proof still_a_forest(before, held, position)
   for done, flight in held {
     invariant is_shifted(before.chains, @chains, held[..done], tight)
+    invariant room_left(@chains) <= room_left(before.chains) - done
 
     holder = @dependencies[@holder_of(flight)]
     prove not held[..done].has(flight) and holder.to == flight
@@ -267,18 +322,51 @@ fn Search.holder_of(self, flight: Flight) -> Size {
 }
 
 fn Search.circuit_closed_by(self, position: Size) -> List<Size> {
+  proved require position < @dependencies.size, @chains_follow_holders()
+  proved require @is_held_by(@dependencies[position].from, @dependencies[position].to)
+
+  claim never panics
+  claim terminates
+  claim is_circuit_at(@dependencies, result)
+    and @leads_from(
+      @dependencies[position].to,
+      steps_at(@dependencies, result),
+      @dependencies[position],
+    )
+
   closing = @dependencies[position]
   var positions: List<Size> = [position], flight = closing.from
+  spec var steps: List<Dependency> = [closing]
   while flight != closing.to {
+    invariant flight < @chains.size and @is_held_by(flight, closing.to)
+    invariant steps.size == positions.size and every i, at in positions {
+      at < @dependencies.size and steps[steps.size - 1 - i] == @dependencies[at]
+    }
+
+    invariant @leads_from(flight, steps, closing)
+    decreases @ranks.of[flight]
+
     holder = @holder_of(flight)
     positions.push(holder)
+    proof leads_from_its_parent(self, flight, steps, closing, holder)
+    spec steps = [@dependencies[holder]] + steps
     flight = @dependencies[holder].from
   }
 
+  prove steps_at(@dependencies, positions.reversed()) == steps
   positions.reversed()
 }
 
 fn Search.proposal(self, period: Ratio, take circuit: List<Size>?) -> Proposal {
+  proved require @is_consistent(), @works_at(period)
+
+  claim never panics
+  claim result.period == period and result.circuit == circuit
+  claim result.departures.size == @chains.size
+  claim result.has_right_timetable(@dependencies) by {
+    gives_the_earliest_timetable(self, result.timetable())
+  }
+
   departures = @chains.map(chain => {
     i128(chain.minutes) * period.repetitions - i128(chain.back) * period.minutes
   })

@@ -29,6 +29,11 @@ pub spec fn Timetable.satisfies(self, dependency: Dependency) -> Bool {
     }
 }
 
+// No product of two Ints is over 2^126, so with such departures a slack fits in an i128.
+pub spec fn Timetable.has_room_for_slack(self) -> Bool {
+  every time in @departures { 0 <= time <= 1 << 126 }
+}
+
 // The ticks that a connection has to spare, which are the same in every repetition.
 pub fn Timetable.slack(self, dependency: Dependency) -> i128 {
   require dependency.from < @departures.size, dependency.to < @departures.size

@@ -73,6 +73,9 @@ spec fn Search.chains_fit(self) -> Bool {
   }
 }
 
+// How much further back the chains could still reach. Each step of the search uses some of it.
+spec fn room_left(chains: [Chain]) -> Int { chains.sum(chain => max_chain - chain.back) }
+
 spec fn is_tight_at(chains: [Chain], d: Dependency, period: Ratio?) -> Bool {
   require d.from < chains.size, d.to < chains.size
 
@@ -224,6 +227,7 @@ spec fn Search.can_hold(self, held: [Flight], position: Size) -> Bool {
   position < @dependencies.size
     and @is_subtree(held, @dependencies[position].to)
     and not held.has(@dependencies[position].from)
+    and back_gained(@chains, @dependencies[position]) > 0
 }
 
 proof fn still_a_forest(search: Search, held: [Flight], position: Size) {
