@@ -1,12 +1,13 @@
 // Adding an aircraft or dropping a connection, and what that does to the period.
 part proofs/changes, proofs/stretches
 
+import graph
 import parallel
-import ./circuits { has_no_circuit, is_chain, is_circuit }
-import ./network { Dependency, Network, is_in_line_order, max_added }
+import ./circuits { has_no_circuit, has_same_totals, is_chain, is_circuit, positions_around }
+import ./network { Dependency, Network, is_in_line_order, links, max_added }
 import ./optimality
 import ./ratio { Ratio }
-import ./solver
+import ./solver { has_no_deadlock }
 
 // A spare aircraft lets a flight take the one that arrived a repetition earlier.
 pub type Action = add_aircraft | drop
@@ -44,7 +45,8 @@ pub spec fn edited(dependencies: [Dependency], changes: [Change]) -> [Dependency
   earlier + [Dependency { ..last, back: last.back + added }]
 }
 
-pub fn apply(take network: Network, change: Change) -> Network {
+// It's inline so that each caller's limits can rule out an overflow.
+pub inline fn apply(take network: Network, change: Change) -> Network {
   claim result.flights == old network.flights
   claim if has_room(old network.dependencies, [change]) {
     result.dependencies == edited(old network.dependencies, [change])
@@ -132,9 +134,10 @@ pub spec fn Effect.is_right_for(
   has_room(dependencies, [change]) and @is_period_of(edited(dependencies, [change]))
 }
 
-// What the action would do at each of these connections, by itself. The network must be workable.
+// What the action would do at each of these connections, by itself.
 pub fn effects(network: Network, action: Action, connections: [Dependency]) -> List<Effect> {
   proved require network.is_valid(max_added), every d in connections { network.dependencies.has(d) }
+  proved require has_no_deadlock(network.dependencies)
 
   claim result.size == connections.size
   claim every i, d in connections { result[i].is_right_for(network.dependencies, action, d) }
@@ -161,8 +164,9 @@ pub fn effects(network: Network, action: Action, connections: [Dependency]) -> L
 // Groups consecutive connections that meet at a flight which has no others. They lie on the same
 // circuits, so a change has the same effect at each, and it only has to be solved once.
 fn unbranched_stretches(network: Network, connections: [Dependency]) -> List<List<Dependency>> {
-  proved require every d in connections { network.dependencies.has(d) }
+  proved require network.is_valid(max_added), every d in connections { network.dependencies.has(d) }
 
+  claim never panics
   claim joined(result) == connections
   claim every stretch in result { is_stretch(network.dependencies, stretch) }
 
@@ -193,14 +197,19 @@ fn unbranched_stretches(network: Network, connections: [Dependency]) -> List<Lis
 
 fn effect(network: Network, action: Action, stretch: [Dependency]) -> Effect {
   proved require network.is_valid(max_added), is_stretch(network.dependencies, stretch)
+  proved require has_no_deadlock(network.dependencies)
 
+  claim never panics except [links, positions_around, graph.Graph.checked]
+  claim terminates
   claim every step in stretch {
     if action.applies_to(step) { result.is_right_for(network.dependencies, action, step) }
   }
 
   connection = stretch.first_where(step => action.applies_to(step)) else return :not_applicable
+  prove every d in network.dependencies { d.back < Int.max_value() }
   changed = apply(network, Change { action, line: connection.line })
   proof edits_keep_it_valid(network, [Change { action, line: connection.line }], changed, max_added)
+  proof easing_closes_no_circle(network.dependencies, action, connection)
   :workable(solution) = solver.solve(changed) else panic("a change never closes a circle")
   found = period_of(solution)
   prove every step in stretch {

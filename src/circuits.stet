@@ -1,5 +1,6 @@
 // Circuits of dependencies: what one is, and whether a network has any.
-import ./network { Dependency, Flight, links }
+import graph
+import ./network { Dependency, Flight, links, names_known_flights }
 
 // Each step starts at the flight where the one before it ended.
 pub spec fn is_chain(steps: [Dependency]) -> Bool {
@@ -30,14 +31,33 @@ pub spec fn is_circuit_at(dependencies: [Dependency], positions: [Size]) -> Bool
 }
 
 // Returns the dependencies at these positions, going round from the one that was listed first.
-// Panics unless they form a circuit.
+// That they form a circuit is proved, and checked again here.
 pub fn checked_circuit(dependencies: [Dependency], positions: [Size]) -> List<Dependency> {
+  proved require is_circuit_at(dependencies, positions)
+
+  claim never panics
   claim is_circuit(dependencies, result)
+  claim has_same_totals(result, steps_at(dependencies, positions))
 
   start = positions.find_min_by(position => position) else panic("a circuit is empty")
   steps = (positions[start..] + positions[..start]).map(position => dependencies[position])
+  spec in_given_order = steps_at(dependencies, positions)
+  prove steps == in_given_order[start..] + in_given_order[..start]
+  proof a_circuit_can_start_anywhere(dependencies, in_given_order, start)
   if not joins_up(steps) { panic("a circuit doesn't join up") }
   steps
+}
+
+pub spec fn has_same_totals(first: [Dependency], second: [Dependency]) -> Bool {
+  first.sum(d => d.minutes) == second.sum(d => d.minutes)
+    and first.sum(d => d.back) == second.sum(d => d.back)
+}
+
+proof fn a_circuit_can_start_anywhere(dependencies: [Dependency], steps: [Dependency], start: Int) {
+  require is_circuit(dependencies, steps), 0 <= start < steps.size
+
+  claim is_circuit(dependencies, steps[start..] + steps[..start])
+  claim has_same_totals(steps[start..] + steps[..start], steps)
 }
 
 fn joins_up(steps: [Dependency]) -> Bool {
@@ -62,6 +82,11 @@ pub type Order =
   | circular(List<Dependency>)  // This circuit rules out any such order.
 
 pub fn sort(flight_count: Size, dependencies: [Dependency]) -> Order {
+  proved require names_known_flights(dependencies, flight_count)
+
+  // The exceptions are the graph library's limit on size, and the checks on that library's work.
+  claim never panics except [links, positions_around, graph.Graph.checked]
+  claim terminates
   claim if result is :circular(steps) { is_circuit(dependencies, steps) }
   claim if result is :sorted(_) { has_no_circuit(dependencies) }
   claim if result is :sorted(flights) {
@@ -72,6 +97,14 @@ pub fn sort(flight_count: Size, dependencies: [Dependency]) -> Order {
 
   last_first = links(flight_count, dependencies).graph.reverse_toposort() catch cycle {
     return :circular(checked_circuit(dependencies, positions_around(dependencies, cycle.nodes)))
+  }
+
+  prove every d in dependencies {
+    every i, flight in last_first {
+      if flight == d.from {
+        any j in 0..i { last_first[j] == d.to }
+      }
+    }
   }
 
   order = last_first.reversed().map(flight => Flight(flight))
@@ -85,6 +118,7 @@ pub fn sort(flight_count: Size, dependencies: [Dependency]) -> Order {
   }
 
   prove every flight in 0..flight_count { ranks[flight] == place_in(order, flight) }
+  prove every i, flight in last_first { ranks[flight] == flight_count - 1 - i }
   if not all_lead_upward(dependencies, ranks) { panic("the flights are out of order") }
   :sorted(order)
 }
@@ -101,6 +135,10 @@ proof fn none_is_repeated(order: [Flight]) {
 }
 
 fn all_lead_upward(dependencies: [Dependency], ranks: [Int]) -> Bool {
+  proved require names_known_flights(dependencies, ranks.size)
+
+  claim never panics
+  claim result == every d in dependencies { ranks[d.from] < ranks[d.to] }
   claim if result { has_no_circuit(dependencies) }
 
   for d in dependencies {
@@ -134,10 +172,21 @@ proof fn chain_climbs(steps: [Dependency], ranks: [Int]) {
   if steps.size > 1 { chain_climbs(steps[..steps.size - 1], ranks) }
 }
 
-// For each flight, finds the first dependency that leads from it to the next.
-fn positions_around(dependencies: [Dependency], flights: [u32]) -> List<Size> {
+// For each flight, finds the first dependency that leads from it to the next. The graph library
+// claims nothing about the cycle that it reports, so this checks it.
+pub fn positions_around(dependencies: [Dependency], flights: [u32]) -> List<Size> {
+  claim is_circuit_at(dependencies, result)
+
+  if flights.is_empty() { panic("a cycle has a flight") }
   var positions = Map<(Int, Int), Size>()
-  for position, d in reverse dependencies { positions[(d.from, d.to)] = position }
+  for position, d in reverse dependencies {
+    invariant every ends, at in positions {
+      dependencies.get(at) is some(step) and step.from == ends.0 and step.to == ends.1
+    }
+
+    positions[(d.from, d.to)] = position
+  }
+
   List.filled_by(flights.size, i => {
     positions.get((Int(flights[i]), Int(flights[(i + 1) % flights.size])))
       else panic("each step of a cycle is a dependency")

@@ -2,7 +2,7 @@
 import unicode { Align, format_table }
 import ./changes { Change, Effect, effects }
 import ./network { Dependency, Network, max_added }
-import ./solver { Outcome, Solution }
+import ./solver { Outcome, Solution, has_no_deadlock }
 import ./times { as_hours, as_minutes, lined_up }
 import ./timetable { Timetable }
 
@@ -10,7 +10,8 @@ pub fn answer(network: Network, outcome: Outcome, with_effects: Bool) -> Text {
   proved require network.is_valid(max_added)
   proved require match outcome {
     :impossible(circle) => solver.is_deadlock(network.dependencies, circle)
-    :workable(solution) => solution.solves(network.dependencies)
+    :workable(solution) =>
+      solution.solves(network.dependencies) and has_no_deadlock(network.dependencies)
   }
 
   match outcome {
@@ -42,7 +43,8 @@ fn impossible(network: Network, circle: [Dependency]) -> Text {
 }
 
 fn workable(network: Network, solution: Solution, with_effects: Bool) -> Text {
-  proved require network.is_valid(max_added), solution.solves(network.dependencies)
+  proved require network.is_valid(max_added), has_no_deadlock(network.dependencies)
+  proved require solution.solves(network.dependencies)
 
   var sections: List<Text> = [
     period_section(network, solution),
@@ -93,7 +95,8 @@ fn slack_section(network: Network, timetable: Timetable) -> Text {
 }
 
 fn effects_section(network: Network, critical: [Dependency]) -> Text {
-  proved require network.is_valid(max_added), every d in critical { network.dependencies.has(d) }
+  proved require network.is_valid(max_added), has_no_deadlock(network.dependencies)
+  proved require every d in critical { network.dependencies.has(d) }
 
   columns = [
     effects_column("Add aircraft", effects(network, :add_aircraft, critical)),

@@ -1,6 +1,8 @@
 // Solves a network. The search proposes an answer, and it's only returned once it has been checked.
-import ./circuits { has_no_circuit, is_circuit }
-import ./network { Dependency, Network, max_added }
+import graph
+import ./circuits { has_no_circuit, is_circuit, positions_around }
+import ./network { Dependency, Network, links, max_added, names_known_flights }
+import ./optimality { is_earliest }
 import ./search
 import ./timetable { Timetable }
 
@@ -27,15 +29,28 @@ pub spec fn Solution.solves(self, dependencies: [Dependency]) -> Bool {
   is_tight and every dependency in dependencies { @timetable.satisfies(dependency) }
 }
 
+// Every flight has a time, even one with no connections, and none could leave earlier.
+pub spec fn Solution.is_earliest_for(self, network: Network) -> Bool {
+  @timetable.departures.size == network.flights.size
+    and is_earliest(network.dependencies, @timetable)
+}
+
 // A circle of flights that wait on each other within one repetition.
 pub spec fn is_deadlock(dependencies: [Dependency], steps: [Dependency]) -> Bool {
   is_circuit(dependencies, steps) and every step in steps { step.back == 0 }
 }
 
+pub spec fn has_no_deadlock(dependencies: [Dependency]) -> Bool {
+  every circle: List<Dependency> { not is_deadlock(dependencies, circle) }
+}
+
 pub fn solve(network: Network) -> Outcome {
   proved require network.is_valid(max_added + 1)  // The what-if table adds one more.
 
+  claim never panics except [links, positions_around, graph.Graph.checked]
+  claim terminates
   claim if result is :workable(solution) { solution.solves(network.dependencies) }
+  claim if result is :workable(solution) { solution.is_earliest_for(network) }
   claim if result is :impossible(circle) { is_deadlock(network.dependencies, circle) }
   claim every circle: List<Dependency> {
     if is_deadlock(network.dependencies, circle) { result is :impossible(_) }
@@ -48,8 +63,16 @@ pub fn solve(network: Network) -> Outcome {
   }
 }
 
+// These checks are proved to pass. They stay because they cost little beside the search.
 fn checked(network: Network, take proposal: search.Proposal) -> Solution {
+  proved require names_known_flights(network.dependencies, network.flights.size)
+  proved require proposal.departures.size == network.flights.size
+  proved require proposal.has_right_timetable(network.dependencies)
+  proved require proposal.has_right_circuit(network.dependencies)
+
+  claim never panics except [links, positions_around, graph.Graph.checked]
   claim result.solves(network.dependencies)
+  claim result.is_earliest_for(network)
 
   timetable = Timetable {
     ticks_per_minute: proposal.period.repetitions,
@@ -74,6 +97,10 @@ fn checked(network: Network, take proposal: search.Proposal) -> Solution {
 }
 
 fn has_ratio_of(timetable: Timetable, circuit: [Dependency]) -> Bool {
+  proved require circuit.sum(step => step.minutes) <= Int.max_value()
+  proved require circuit.sum(step => step.back) <= Int.max_value()
+
+  claim never panics
   claim result == sets_period(circuit, timetable)
 
   minutes = i128(circuit.sum(step => step.minutes))

@@ -1,5 +1,5 @@
 // A repeating timetable, and what it means for one to work.
-import ./network { Count, Dependency, Flight }
+import ./network { Count, Dependency, Flight, names_known_flights }
 import ./ratio { Positive, Ratio }
 
 // Times are counted in ticks, which are small enough to make every time a whole number.
@@ -50,6 +50,9 @@ pub fn Timetable.slack(self, dependency: Dependency) -> i128 {
 }
 
 pub fn Timetable.satisfies_all(self, dependencies: [Dependency]) -> Bool {
+  proved require names_known_flights(dependencies, @departures.size), @has_room_for_slack()
+
+  claim never panics
   claim result == every dependency in dependencies { @satisfies(dependency) }
 
   for dependency in dependencies {

@@ -115,6 +115,14 @@ proof fn members_after_editing(dependencies: [Dependency], action: Action, at: D
   }
 }
 
+proof fn easing_closes_no_circle(dependencies: [Dependency], action: Action, at: Dependency) {
+  require is_editable(dependencies, at), has_no_deadlock(dependencies)
+
+  claim has_no_deadlock(edited_at(dependencies, action, at))
+
+  members_after_editing(dependencies, action, at)
+}
+
 spec fn replaced(steps: [Dependency], out: Dependency, new: Dependency) -> [Dependency] {
   steps.map(step => if step == out { new } else { step })
 }
@@ -135,9 +143,7 @@ proof fn totals_after_replacing(steps: [Dependency], out: Dependency, new: Depen
 // There's a circuit with the same minutes and repetitions as these steps.
 spec fn has_circuit_like(dependencies: [Dependency], steps: [Dependency]) -> Bool {
   any twin: List<Dependency> {
-    is_circuit(dependencies, twin)
-      and twin.sum(d => d.minutes) == steps.sum(d => d.minutes)
-      and twin.sum(d => d.back) == steps.sum(d => d.back)
+    is_circuit(dependencies, twin) and has_same_totals(twin, steps)
   }
 }
 
