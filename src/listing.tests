@@ -1,3 +1,5 @@
+import ./samples { Links }
+
 test "reads dependencies, and skips comments and blank lines" {
   expect parse("# shuttle\n\naircraft out home 160 0  # turn\n\tCrew home out 175 2") == Network {
     flights: ["out", "home"],
@@ -5,6 +7,22 @@ test "reads dependencies, and skips comments and blank lines" {
       Dependency { line: 3, kind: :aircraft, from: 0, to: 1, minutes: 160, back: 0 },
       Dependency { line: 4, kind: :crew, from: 1, to: 0, minutes: 175, back: 2 },
     ],
+  }
+}
+
+test "a list reads back as it was written" (links: Links, has_gaps: Bool) {
+  if links.is_empty() { return }
+  gap = if has_gaps { " # crew x y 1 1\n\n" } else { "\n" }
+  lines = links.map(link => "{link.kind.name} f{link.from} F{link.to} {link.minutes} {link.back}")
+  Network { flights, dependencies } = parse(lines.join(gap))
+
+  names = flights.map(name => name.lower_ascii())
+  expect Set.of(names).size == names.size and dependencies.size == links.size
+  for i, link in links {
+    d = dependencies[i]
+    expect d.line == 1 + if has_gaps { 2 * i } else { i }
+    expect d.kind == link.kind and d.minutes == link.minutes and d.back == link.back
+    expect names[d.from] == "f{link.from}" and names[d.to] == "f{link.to}"
   }
 }
 
@@ -27,9 +45,18 @@ test "names the line of each mistake" {
   expect parse([0xff]) fails :on_line(1, :not_text)
 }
 
+test "only the first mistake is reported" {
+  expect parse("crew a b x y\ncargo a b 1 0") fails :on_line(1, :bad_minutes)
+}
+
 test "refuses a name with a character that can't be seen" {
-  hidden = each("\u{1b}", "\u{200b}", "\u{202e}")
+  hidden = each("\u{1b}", "\u{ad}", "\u{200b}", "\u{200e}", "\u{202e}", "\u{2060}", "\u{feff}")
   expect parse("crew a b{hidden} 1 0") fails :on_line(1, :hidden_in_name)
+}
+
+test "accepts the joiners that Indian scripts spell words with" {
+  name = "क्{each("\u{200c}", "\u{200d}")}ष"
+  expect parse("crew a {name} 1 0").flights == ["a", name]
 }
 
 test "refuses a number that isn't whole, or is out of range" {

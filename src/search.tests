@@ -2,7 +2,7 @@ import random
 import ./circuits
 import ./listing { parse }
 import ./model
-import ./network { Network }
+import ./network { Dependency, Network }
 import ./samples { Links, random_links, workable_network_of }
 
 fn proposal_for(network: Network) -> Proposal {
@@ -36,6 +36,23 @@ test "matches the model on well-connected networks" {
   for _ in 0..500 {
     expect_same_as_model(workable_network_of(random_links(edit rng)))
   }
+}
+
+// These have too many circuits to try, but the model's departures only settle if the period works.
+test "each flight leaves as early as it can, in a network of up to 60" (seed: u64) {
+  var rng = random.new(seed)
+  flights = List.filled_by(1 + rng.below(60), flight => "F{flight}")
+  minute_choices = 1 + rng.below(300)
+  dependencies = List.filled_by(rng.below(4 * flights.size), i => {
+    (from, to) = (rng.below(flights.size), rng.below(flights.size))
+    back = rng.below(3) + Int(from >= to)
+    Dependency { line: i + 1, kind: :crew, from, to, minutes: rng.below(minute_choices), back }
+  })
+
+  network = Network { flights, dependencies }
+  Proposal { period, departures, .. } = proposal_for(network)
+  expect departures.map(time => Int(time))
+    == model.earliest_departures(network, period.minutes, period.repetitions)
 }
 
 test "the greatest ratio wins, and not the most minutes" {
