@@ -38,6 +38,8 @@ pub spec fn has_room(dependencies: [Dependency], changes: [Change]) -> Bool {
 pub spec fn edited(dependencies: [Dependency], changes: [Change]) -> [Dependency] {
   require has_room(dependencies, changes)
 
+  claim only_eases(dependencies, result)
+
   last = dependencies.last() else return []
   earlier = edited(dependencies[..dependencies.size - 1], changes)
   if changes.has(Change { action: :drop, line: last.line }) { return earlier }

@@ -1,5 +1,5 @@
 // Why a solution can't be improved on. These are proofs, and none of them runs.
-import ./changes { Change, Effect, apply, only_eases }
+import ./changes { Change, Effect, apply, edited, has_room, only_eases }
 import ./circuits { is_chain, is_circuit }
 import ./network { Dependency, Network }
 import ./ratio { Ratio, ordered_through }
@@ -45,6 +45,20 @@ pub proof fn no_shorter_period_works(dependencies: [Dependency], solution: Solut
     >= solution.timetable.period * rival.ticks_per_minute
 
   if solution.critical is some(circuit) { waits_add_up(circuit, rival) }
+}
+
+// A network with no circuit has a period of 0, so its timetable works at any period.
+pub proof fn a_longer_period_works_too(
+  dependency: Dependency,
+  given: Timetable,
+  slower: Timetable,
+) {
+  require given.satisfies(dependency), slower.period >= given.period
+  require slower.departures == given.departures, slower.ticks_per_minute == given.ticks_per_minute
+
+  claim slower.satisfies(dependency)
+
+  prove given.departure(dependency.to, 0) >= given.ready(dependency, 0)
 }
 
 pub proof fn no_circuit_has_a_greater_ratio(
@@ -150,6 +164,21 @@ pub proof fn no_change_lengthens_the_period(
 
   still_meets(network.dependencies, apply(network, change).dependencies, as_rival(before))
   no_shorter_period_works(apply(network, change).dependencies, after, as_rival(before))
+}
+
+pub proof fn no_list_of_changes_lengthens_the_period(
+  dependencies: [Dependency],
+  requested: [Change],
+  before: Solution,
+  after: Solution,
+) {
+  require has_room(dependencies, requested)
+  require before.solves(dependencies), after.solves(edited(dependencies, requested))
+
+  claim is_no_longer(after, before)
+
+  still_meets(dependencies, edited(dependencies, requested), as_rival(before))
+  no_shorter_period_works(edited(dependencies, requested), after, as_rival(before))
 }
 
 // This is why the report only tries changes to the critical circuit.
