@@ -50,8 +50,6 @@ pub fn Adjacency.new(flight_count: Size, dependencies: [Dependency]) -> Adjacenc
     invariant every at, d in dependencies { d.from >= flight or arriving[d.to].has(at) }
 
     for done, position in positions {
-      invariant arriving.size == flight_count and lists_only_arriving(arriving, dependencies)
-      invariant every at, d in dependencies { d.from >= flight or arriving[d.to].has(at) }
       invariant every at in positions[..done] { arriving[dependencies[at].to].has(at) }
 
       arriving[dependencies[position].to].push(position)

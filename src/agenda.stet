@@ -1,5 +1,5 @@
 // A priority queue that holds at most one period for each dependency, and lets that period change.
-import ./ratio { Ratio, ordered_through }
+import ./ratio { Ratio }
 
 pub data Entry { position: Size, period: Ratio }
 
@@ -86,13 +86,6 @@ proof fn root_wins(agenda: Agenda, node: Int) {
 
   if node == 1 { return }
   root_wins(agenda, node / 2)
-  prove agenda.nodes[node / 2] == winner_below(agenda.nodes, node / 2)
-  prove is_no_longer(agenda.nodes[node]?.period, agenda.nodes[node / 2]?.period)
-  if agenda.nodes[node] is some(own)
-      and agenda.nodes[node / 2] is some(above)
-      and agenda.nodes[1] is some(root) {
-    ordered_through(own.period, above.period.minutes, above.period.repetitions, root.period)
-  }
 }
 
 // With no period, this removes the position's entry.
@@ -106,14 +99,9 @@ pub fn Agenda.set(edit self, position: Size, period: Ratio?) {
   var node = @nodes.size / 2 + position
   var entry = period.map(ratio => Entry { position, period: ratio })
   spec half = @nodes.size / 2
-  spec wanted = @nodes.with_item_at(node, entry)
   while @nodes[node] != entry {
     // Only `node` is out of date, and `entry` belongs there.
-    invariant @nodes.size == wanted.size and 1 <= node < @nodes.size
-    invariant every n in half..@nodes.size {
-      wanted[n] == if n == node { entry } else { @nodes[n] }
-    }
-
+    invariant @nodes.size == 2 * half and 1 <= node < @nodes.size
     invariant every n in 1..half {
       winner_below(@nodes, n) == if n == node { entry } else { @nodes[n] }
     }

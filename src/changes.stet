@@ -151,8 +151,6 @@ pub fn effects(network: Network, action: Action, connections: [Dependency]) -> L
   for i, stretch in stretches {
     spec earlier = joined(stretches[..i])
 
-    invariant are_right(all, network.dependencies, action, earlier)
-
     for at, step in stretch {
       invariant are_right(all, network.dependencies, action, earlier + stretch[..at])
 

@@ -109,7 +109,6 @@ pub fn sort(flight_count: Size, dependencies: [Dependency]) -> Order {
 
   order = last_first.reversed().map(flight => Flight(flight))
   var ranks = List.filled(flight_count, 0)
-  prove every flight in 0..flight_count { order.has(flight) }
   proof none_is_repeated(order)
   for rank, flight in order {
     invariant ranks.size == flight_count and every done in 0..rank { ranks[order[done]] == done }

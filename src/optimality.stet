@@ -57,8 +57,6 @@ pub proof fn a_longer_period_works_too(
   require slower.departures == given.departures, slower.ticks_per_minute == given.ticks_per_minute
 
   claim slower.satisfies(dependency)
-
-  prove given.departure(dependency.to, 0) >= given.ready(dependency, 0)
 }
 
 pub proof fn no_circuit_has_a_greater_ratio(
@@ -124,9 +122,10 @@ pub proof fn an_effect_agrees_with_solving(
   }
 
   period_is_the_greatest_ratio(dependencies, solution)
-  unfold effect.is_period_of(dependencies)
   if solution.critical is not none and effect is :period(shown) {
     greatest_ratio_is_unique(dependencies, shown, solution.timetable.ratio())
+
+    // And the other way round, so the two are equal.
     greatest_ratio_is_unique(dependencies, solution.timetable.ratio(), shown)
   }
 }

@@ -181,11 +181,6 @@ fn Search.wait_within_repetition(edit self, flight: Flight) {
 
   for done, position in @arriving[flight] {
     invariant is_forest(@dependencies, @holders, @ranks) and @chains_follow_holders()
-    invariant every other in 0..@chains.size {
-      other == flight
-        or (@chains[other] == (old @chains)[other] and @holders[other] == (old @holders)[other])
-    }
-
     invariant @chains[flight].back == 0
     invariant every at in @arriving[flight][..done] {
       @dependencies[at].back > 0 or minutes_gained(@chains, @dependencies[at]) <= 0
@@ -301,7 +296,6 @@ fn Search.reschedule_around(edit self, flights: [Flight]) {
     invariant @is_current_except_around(flights[i..])
 
     for done, affected in @arriving[flight] {
-      invariant @is_current_except_around(flights[i..])
       invariant every position in @arriving[flight][..done] { @is_current_at(position) }
 
       @agenda.set(affected, @tight_at(affected))
@@ -343,6 +337,7 @@ fn Search.circuit_closed_by(self, position: Size) -> List<Size> {
       at < @dependencies.size and steps[steps.size - 1 - i] == @dependencies[at]
     }
 
+    // The steps so far are the end of the circuit, from `flight` on.
     invariant @leads_from(flight, steps, closing)
     decreases @ranks.of[flight]
 
@@ -353,7 +348,6 @@ fn Search.circuit_closed_by(self, position: Size) -> List<Size> {
     flight = @dependencies[holder].from
   }
 
-  prove steps_at(@dependencies, positions.reversed()) == steps
   positions.reversed()
 }
 

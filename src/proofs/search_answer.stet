@@ -27,9 +27,6 @@ proof fn later_at_a_shorter_period(minutes: Int, back: Int, longer: Ratio, short
   } by {
     prove minutes * longer.repetitions * shorter.repetitions
       >= back * longer.minutes * shorter.repetitions
-    prove back * (longer.minutes * shorter.repetitions)
-      >= back * (shorter.minutes * longer.repetitions)
-    prove ticks(minutes, back, shorter) * longer.repetitions >= 0
   }
 }
 
@@ -64,11 +61,6 @@ proof fn works_after_holding(
     is_tight_at(before.chains, tight, period)
 
   claim after.works_at(period)
-
-  prove every flight, chain in after.chains {
-    ticks(chain.minutes, chain.back, period)
-      == ticks(before.chains[flight].minutes, before.chains[flight].back, period)
-  }
 }
 
 proof fn equal_periods_agree(minutes: Int, back: Int, first: Ratio, second: Ratio) {
@@ -153,9 +145,6 @@ proof fn an_empty_agenda_means_no_circuit(search: Search, order: [Flight]) {
 
   heights =
     range_list(0, order.size).map(flight => height(search.chains[flight], place_in(order, flight)))
-  prove every position, d in search.dependencies { heights[d.from] < heights[d.to] } by {
-    prove search.is_current_at(position) and is_met(search.chains, d, no_period)
-  }
 
   circuits.no_circuit_only_climbs(search.dependencies, heights)
 }

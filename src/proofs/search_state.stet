@@ -124,27 +124,6 @@ spec fn total_up_to(
   dependencies.sum(d => if (ranks.of.get(d.to) else 0) <= rank { amount(d) } else { 0 })
 }
 
-proof fn total_grows(
-  dependencies: [Dependency],
-  ranks: Ranks,
-  low: Int,
-  high: Int,
-  amount: fn(Dependency) -> Int,
-) {
-  require low <= high, every d in dependencies { amount(d) >= 0 }
-
-  spec lower = total_up_to(dependencies, ranks, low, amount)
-  spec higher = total_up_to(dependencies, ranks, high, amount)
-  claim 0 <= lower <= higher <= dependencies.sum(amount)
-  claim every d in dependencies {
-    if low < (ranks.of.get(d.to) else 0) <= high { lower + amount(d) <= higher }
-  }
-
-  if dependencies.size > 0 {
-    total_grows(dependencies[..dependencies.size - 1], ranks, low, high, amount)
-  }
-}
-
 // A chain climbs through the ranks, so it takes no dependency twice.
 proof fn chain_is_within_totals(search: Search, flight: Flight) {
   require search.chains_follow_holders(), flight < search.chains.size
@@ -160,9 +139,6 @@ proof fn chain_is_within_totals(search: Search, flight: Flight) {
     <= total_up_to(search.dependencies, search.ranks, rank, d => d.back)
     <= max_chain
 
-  below = if search.parent(flight) is some(above) { search.ranks.of[above] } else { rank }
-  total_grows(search.dependencies, search.ranks, below, rank, d => d.minutes)
-  total_grows(search.dependencies, search.ranks, below, rank, d => d.back)
   if search.parent(flight) is some(parent) { chain_is_within_totals(search, parent) }
 }
 

@@ -164,11 +164,7 @@ proof fn circuit_carries_over(
 
   members_after_editing(dependencies, action, first)
   members_after_editing(dependencies, action, second)
-  if action == :drop {
-    prove is_circuit(dependencies, steps) and not steps.has(first)
-    prove not steps.has(second)
-    prove is_circuit(edited_at(dependencies, action, second), steps)
-  } else {
+  if action == :add_aircraft {
     as_listed = replaced(steps, with_aircraft(first), first)
     totals_after_replacing(steps, with_aircraft(first), first)
     totals_after_replacing(as_listed, second, with_aircraft(second))
@@ -209,6 +205,8 @@ proof fn effect_is_shared(
 
   at_first = edited_at(dependencies, action, first)
   at_second = edited_at(dependencies, action, second)
+
+  // The circuits carry over in both directions.
   prove every steps: List<Dependency> {
     if is_circuit(at_first, steps) { has_circuit_like(at_second, steps) }
   } by {
