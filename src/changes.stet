@@ -47,13 +47,12 @@ pub spec fn edited(dependencies: [Dependency], changes: [Change]) -> [Dependency
   earlier + [Dependency { ..last, back: last.back + added }]
 }
 
-// It's inline so that each caller's limits can rule out an overflow.
-pub inline fn apply(take network: Network, change: Change) -> Network {
-  claim result.flights == old network.flights
-  claim if has_room(old network.dependencies, [change]) {
-    result.dependencies == edited(old network.dependencies, [change])
-  }
+pub fn apply(take network: Network, change: Change) -> Network {
+  proved require has_room(network.dependencies, [change])
 
+  claim never panics
+  claim result.flights == old network.flights
+  claim result.dependencies == edited(old network.dependencies, [change])
   claim only_eases(old network.dependencies, result.dependencies)
   claim every d in old network.dependencies { d.line == change.line or result.dependencies.has(d) }
 
@@ -101,9 +100,9 @@ pub fn apply_all(listed: Network, requested: [Change]) -> Network {
     connection = listed.dependencies.first_where(d => d.line == change.line)
       else fail Refusal.no_such_line(change.line)
     if not change.action.applies_to(connection) { fail Refusal.not_an_aircraft(change.line) }
-    network = apply(network, change)
     prove requested[..done + 1] == requested[..done] + [change]
     proof one_more_edit(listed.dependencies, requested[..done], change)
+    network = apply(network, change)
   }
 
   proof edits_keep_it_valid(listed, requested, network, 0)

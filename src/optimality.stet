@@ -157,6 +157,7 @@ pub proof fn no_change_lengthens_the_period(
   before: Solution,
   after: Solution,
 ) {
+  require has_room(network.dependencies, [change])
   require before.solves(network.dependencies), after.solves(apply(network, change).dependencies)
 
   claim is_no_longer(after, before)
@@ -187,6 +188,7 @@ pub proof fn a_change_elsewhere_leaves_the_period(
   before: Solution,
   after: Solution,
 ) {
+  require has_room(network.dependencies, [change])
   require before.solves(network.dependencies), after.solves(apply(network, change).dependencies)
   require before.critical is some(circuit) and every step in circuit { step.line != change.line }
 
