@@ -8,7 +8,7 @@
 // Each such change makes some flights' chains reach further back, and none less far, so it ends.
 part proofs/search_answer, proofs/search_state
 
-import ./adjacency { Adjacency, lists_arriving, lists_leaving }
+import ./adjacency { Adjacency, Groups, lists_arriving, lists_leaving }
 import ./agenda { Agenda }
 import ./circuits {
   has_each_flight_once, has_no_circuit, is_chain, is_circuit_at, place_in, steps_at,
@@ -118,14 +118,14 @@ fn Chain.followed_by(self, dependency: Dependency) -> Chain {
 
 type Search {
   dependencies: [Dependency],
-  leaving: List<List<Size>>,
-  arriving: List<List<Size>>,
+  leaving: Groups,
+  arriving: Groups,
   holders: List<Size?>,  // For each flight, the position of the dependency that holds it up.
   chains: List<Chain>,
   agenda: Agenda,  // The period at which each dependency runs out of slack.
   ranks: ProofOnly<Ranks>,
 }
-  claim @leaving.size == @chains.size, @arriving.size == @chains.size
+  claim @leaving.flight_count() == @chains.size, @arriving.flight_count() == @chains.size
   claim @holders.size == @chains.size, @ranks.of.size == @chains.size
   claim @agenda.periods().size == @dependencies.size
   claim names_known_flights(@dependencies, @chains.size), totals_fit(@dependencies)
@@ -137,7 +137,7 @@ fn Search.new(dependencies: [Dependency], order: [Flight]) -> Search {
 
   claim never panics
   claim result.dependencies == dependencies and result.chains.size == order.size
-  claim result.is_consistent() and result.has_waited_below(order.size)
+  claim result.is_consistent() and result.works_at(starting_period())
 
   Adjacency { leaving, arriving } = Adjacency(order.size, dependencies)
   var search = Search {
@@ -166,6 +166,8 @@ fn Search.new(dependencies: [Dependency], order: [Flight]) -> Search {
     search.agenda.set(position, search.tight_at(position))
   }
 
+  prove every rank in search.ranks.of { rank < order.size }
+  proof works_at_the_start(search)
   search
 }
 
@@ -179,10 +181,10 @@ fn Search.wait_within_repetition(edit self, flight: Flight) {
   claim never panics
   claim @chains_follow_holders() and @has_waited_below((old @ranks).of[flight] + 1)
 
-  for done, position in @arriving[flight] {
+  for done, position in @arriving.of(flight) {
     invariant is_forest(@dependencies, @holders, @ranks) and @chains_follow_holders()
     invariant @chains[flight].back == 0
-    invariant every at in @arriving[flight][..done] {
+    invariant every at in @arriving.of(flight)[..done] {
       @dependencies[at].back > 0 or minutes_gained(@chains, @dependencies[at]) <= 0
     }
 
@@ -229,11 +231,11 @@ fn Search.flights_held_by(self, flight: Flight) -> List<Flight> {
 
     spec (parent, earlier) = (held[visited], held[..visited])
     proof pigeonhole_in_range(held, other => other, 0, @chains.size)
-    for done, position in @leaving[held[visited]] {
+    for done, position in @leaving.of(held[visited]) {
       invariant visited < held.size and held[visited] == parent and held[..visited] == earlier
       invariant @is_part_of_subtree(held, flight)
       invariant every other in 0..@chains.size {
-        is_new = @holders[other] is some(at) and @leaving[parent][..done].has(at)
+        is_new = @holders[other] is some(at) and @leaving.of(parent)[..done].has(at)
         held.has(other) == (other == flight or @is_child_of(other, earlier) or is_new)
       }
 
@@ -295,16 +297,16 @@ fn Search.reschedule_around(edit self, flights: [Flight]) {
   for i, flight in flights {
     invariant @is_current_except_around(flights[i..])
 
-    for done, affected in @arriving[flight] {
-      invariant every position in @arriving[flight][..done] { @is_current_at(position) }
+    for done, affected in @arriving.of(flight) {
+      invariant every position in @arriving.of(flight)[..done] { @is_current_at(position) }
 
       @agenda.set(affected, @tight_at(affected))
     }
 
-    for done, affected in @leaving[flight] {
+    for done, affected in @leaving.of(flight) {
       invariant @is_current_except_around(flights[i..])
-      invariant every position in @arriving[flight] { @is_current_at(position) }
-      invariant every position in @leaving[flight][..done] { @is_current_at(position) }
+      invariant every position in @arriving.of(flight) { @is_current_at(position) }
+      invariant every position in @leaving.of(flight)[..done] { @is_current_at(position) }
 
       @agenda.set(affected, @tight_at(affected))
     }

@@ -21,6 +21,15 @@ spec fn Search.works_at(self, period: Ratio) -> Bool {
 // So long that no repetition waits for an earlier one.
 spec fn starting_period() -> Ratio { Ratio { minutes: 2 * max_chain, repetitions: 1 } }
 
+proof fn works_at_the_start(search: Search) {
+  require search.chains_fit(), every chain in search.chains { chain.back == 0 }
+  require every d in search.dependencies { d.back > 0 or minutes_gained(search.chains, d) <= 0 }
+
+  claim search.works_at(starting_period())
+
+  prove every d in search.dependencies { d.minutes <= max_chain }
+}
+
 proof fn later_at_a_shorter_period(minutes: Int, back: Int, longer: Ratio, shorter: Ratio) {
   claim if back >= 0 and not shorter.exceeds(longer) and ticks(minutes, back, longer) >= 0 {
     ticks(minutes, back, shorter) >= 0
