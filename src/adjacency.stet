@@ -78,7 +78,6 @@ fn Groups.new(flight_count: Size, order: [Size], flights: [Flight]) -> Groups {
   starts = group_starts(flight_count, order, flights)
   var positions = List.filled(order.size, Size(0)), ends = copy starts
   for done, position in order {
-    invariant positions.size == order.size and ends.size == starts.size
     invariant every f in 0..flight_count {
       starts[f] <= ends[f] <= starts[f + 1]
         and positions[starts[f]..ends[f]] == group_of(order[..done], flights, f)
@@ -86,7 +85,6 @@ fn Groups.new(flight_count: Size, order: [Size], flights: [Flight]) -> Groups {
 
     flight = flights[position]
     prove group_of(order[..done], flights, flight).size < group_of(order, flights, flight).size
-    prove ends[flight] < starts[flight + 1]
     positions[ends[flight]] = position
     ends[flight] += 1
   }
@@ -113,7 +111,6 @@ fn group_starts(flight_count: Size, order: [Size], flights: [Flight]) -> List<Si
 
   var sizes = List.filled(flight_count, 0)
   for done, position in order {
-    invariant sizes.size == flight_count
     invariant every f, size in sizes { size == group_of(order[..done], flights, f).size }
     invariant sizes.sum() == done
 
@@ -123,11 +120,6 @@ fn group_starts(flight_count: Size, order: [Size], flights: [Flight]) -> List<Si
   var starts: List<Size> = [0]
   for flight, size in sizes {
     invariant starts.size == flight + 1 and starts[flight] == sizes[..flight].sum()
-    invariant every j, start in starts {
-      start <= order.size and every i in 0..j { starts[i] <= start }
-    }
-
-    invariant every f in 0..flight { starts[f + 1] == starts[f] + sizes[f] }
 
     starts.push(starts[flight] + size)
   }
@@ -145,7 +137,6 @@ proof fn whole_groups_are_sorted(groups: Groups, order: [Size], flights: [Flight
   claim groups.sorts(flights), has_each_position_once(groups.positions)
 
   prove every position, flight in flights { groups.of(flight).has(position) }
-  prove every position in order { groups.positions.has(position) }
 
   pigeonhole(order, position => position, groups.positions)
 }

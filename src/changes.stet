@@ -205,7 +205,6 @@ fn effect(network: Network, action: Action, stretch: [Dependency]) -> Effect {
   }
 
   connection = stretch.first_where(step => action.applies_to(step)) else return :not_applicable
-  prove every d in network.dependencies { d.back < Int.max_value() }
   changed = apply(network, Change { action, line: connection.line })
   proof edits_keep_it_valid(network, [Change { action, line: connection.line }], changed, max_added)
   proof easing_closes_no_circle(network.dependencies, action, connection)

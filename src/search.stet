@@ -82,7 +82,6 @@ pub fn propose(dependencies: [Dependency], order: [Flight]) -> Proposal {
   var search = Search(dependencies, order)
   spec var reached = starting_period()
   while search.agenda.first() is some(next) {
-    invariant search.dependencies == dependencies and search.chains.size == order.size
     invariant search.is_consistent() and search.works_at(reached)
     decreases room_left(search.chains)
 
@@ -151,7 +150,6 @@ fn Search.new(dependencies: [Dependency], order: [Flight]) -> Search {
   }
 
   for place, flight in order {
-    invariant search.dependencies == dependencies and search.ranks == ranks_in(order)
     invariant search.chains_follow_holders() and search.has_waited_below(place)
 
     prove search.ranks.of[flight] == place
@@ -161,7 +159,6 @@ fn Search.new(dependencies: [Dependency], order: [Flight]) -> Search {
   proof all_chains_fit(search)
   for position in 0..dependencies.size {
     invariant search.agenda.periods().size == dependencies.size
-    invariant every done in 0..position { search.is_current_at(done) }
 
     search.agenda.set(position, search.tight_at(position))
   }

@@ -26,8 +26,6 @@ proof fn works_at_the_start(search: Search) {
   require every d in search.dependencies { d.back > 0 or minutes_gained(search.chains, d) <= 0 }
 
   claim search.works_at(starting_period())
-
-  prove every d in search.dependencies { d.minutes <= max_chain }
 }
 
 proof fn later_at_a_shorter_period(minutes: Int, back: Int, longer: Ratio, shorter: Ratio) {
