@@ -79,21 +79,38 @@ solves the network again for the critical circuit's connections, so if that circ
 2,500 flights, it takes 11 s. Without that table, a million dependencies take 3 s and 620 MB.
 
 ## How sure it is
-The search isn't proved, so **every answer is checked on every run**, and one that failed its check
-would stop the program before anything was printed. For an answer that passes, it's **proved** that:
-- The timetable satisfies every dependency in every repetition, and each slack is exactly the time
-  to spare.
+The proofs start at the dependencies that were read, and stop at the answer before it's put into
+words. Between those, it's **proved** that:
+- The timetable satisfies every dependency in every repetition, and would at any longer period. Each
+  slack is exactly the time to spare.
+- Every flight has a time, none is before minute 0, and no other such timetable at that period lets
+  any flight leave earlier.
 - The critical circuit is a circuit of the listed dependencies, and the period equals its ratio. If
   none is given, the network has no circuit.
 - No circuit has a greater ratio, and no timetable works at a shorter period.
 - A network is called impossible exactly when it has a circle within one repetition, and the circle
   that's given is one.
-- Adding an aircraft or dropping a connection never lengthens the period, and doing so off the
-  critical circuit leaves it as it is.
+- The search for the period always ends, without overflow, in such an answer. That holds for every
+  list that's accepted, with any aircraft added or connections dropped.
+- The requested changes take out just the dropped lines, add 1 to BACK for each added aircraft, and
+  keep every flight. They're refused exactly when one names a line with no connection, or adds an
+  aircraft to crew or passengers.
+- Each what-if figure is the period of the list with that one edit, even where one figure is shared
+  along an unbranched stretch.
+- No change or set of changes lengthens the period, and one change off the critical circuit leaves
+  it as it is.
 
-These are **only tested**, against a model that tries every circuit, by examples, or by auditing the
-printed report with exact fractions:
-- The search always ends, without overflow, in an answer that passes, and no flight could leave
-  earlier without one leaving before minute 0.
-- Reading the list and the options, and writing the answer out as text.
-- Each change makes just the edit described above, and each what-if figure is that edit's period.
+One step is **checked on every run**, and not proved to succeed. A library puts the flights in order
+or finds a circle among them. If it reported a false circle, failed its own check on the graph, or
+was given more than 2^30 flights or dependencies, the program would stop before printing anything.
+Each timetable and critical circuit is checked again too, though those checks are proved to pass.
+Nothing is proved about time or memory.
+
+These are **only tested**:
+- Reading the list and the options. It's proved only that an accepted list keeps its limits.
+- Writing the answer out as text, including which lines the what-if table shows, and the exit codes.
+- That a circuit is shown from its first line, and takes no line twice.
+
+The tests use examples, a model that tries every circuit, and test/audit.py, which audits the built
+program's reports with exact fractions. The audit meets workable and impossible networks, those with
+no circuit, both kinds of change, and lists with comments and blank lines.
