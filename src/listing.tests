@@ -59,6 +59,17 @@ test "accepts the joiners that Indian scripts spell words with" {
   expect parse("crew a {name} 1 0").flights == ["a", name]
 }
 
+test "a stray joiner doesn't make a second flight" {
+  rotation = "aircraft AI101 AI102 170 0\naircraft AI102 AI101"
+  expect parse("{rotation}{each("\u{200c}", "\u{200d}")} 175 1") == parse("{rotation} 175 1")
+}
+
+test "refuses a name with a variation selector, a filler or a blank symbol" {
+  hidden = each("\u{34f}", "\u{fe0f}", "\u{3164}", "\u{2800}", "\u{fffc}")
+  rotation = "aircraft AI101 AI102 170 0\naircraft AI102 AI101{hidden} 175 1"
+  expect parse(rotation) fails :on_line(2, :hidden_in_name)
+}
+
 test "refuses a number that isn't whole, or is out of range" {
   word = each("-1", "1.5", "1:30", "ten", "1000000000000000001", "99999999999999999999")
   expect parse("crew a b {word} 0") fails :on_line(1, :bad_minutes)
