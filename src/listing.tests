@@ -70,6 +70,34 @@ test "refuses a name with a variation selector, a filler or a blank symbol" {
   expect parse(rotation) fails :on_line(2, :hidden_in_name)
 }
 
+fn characters_with(property: Str) -> List<Char> {
+  bounds = unicode.property_ranges(property) else panic("Unicode has no such property")
+  var characters = List<Char>()
+  for range in bounds.chunks(2) {
+    for code in range[0]..=range[1] {
+      if Char.of(u32(code)) is some(character) { characters.push(character) }
+    }
+  }
+
+  characters
+}
+
+test "nothing that Unicode calls invisible makes a second flight, wherever it is in a name" {
+  property = each("Default_Ignorable_Code_Point", "Format", "Control", "White_Space")
+  (start, end) = each(("", "AI101"), ("AI", "101"), ("AI101", ""), ("दिल्", "ली"), ("e", "\u{301}"))
+  for character in characters_with(property) {
+    listed = parse("crew {start}{end} {start}{character}{end} 1 1") catch _ { continue }
+    expect listed.flights == ["{start}{end}"]
+  }
+}
+
+test "any letter, mark or digit of a script used in India makes a different name" {
+  scripts = "Latn Deva Beng Guru Gujr Orya Taml Telu Knda Mlym Olck Mtei Arab".words().list()
+  for character in characters_with(each(scripts)).filter(unicode.is_printable) {
+    expect parse("crew 6E 6E{character} 1 0").flights == ["6E", "6E{character}"]
+  }
+}
+
 test "refuses a number that isn't whole, or is out of range" {
   word = each("-1", "1.5", "1:30", "ten", "1000000000000000001", "99999999999999999999")
   expect parse("crew a b {word} 0") fails :on_line(1, :bad_minutes)
