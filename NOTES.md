@@ -28,8 +28,11 @@
   impossible circles.
 - All flights share one period, even those that nothing connects.
 - A network with no circuit gets a timetable that works at any period, and exits with 0.
-- A list with no dependencies is refused, and so is a name with a control character, a direction
-  mark, a soft hyphen or a zero-width space. Only the first mistake is reported.
+- A list with no dependencies is refused. Only a list's first mistake is reported.
+- A name is refused if it has a control character or an invisible one: any that Unicode calls a
+  format character or ignorable, even an emoji's variation selector, or one of a few blank symbols.
+- The joiners U+200C and U+200D are allowed in a name, since Indian scripts spell words with them.
+  Names that differ only by joiners are one flight.
 - A flight stays in the timetable when `--drop` takes away its last connection.
 - Dropping a line twice is the same as once, and a dropped line stays dropped if an aircraft is
   added to it.

@@ -72,10 +72,11 @@ fn Reader.add_line(edit self, line: Size, bytes: [u8]) {
 }
 
 // Two spellings of one flight would silently break its circuit and give too short a period. So
-// case is ignored, and characters that the planner can't see are refused.
+// case and joiners are ignored, and other characters that the planner can't see are refused.
 fn Reader.flight_named(edit self, name: Str) -> Flight {
-  if name.char_list().any(is_hidden) { fail Mistake.hidden_in_name }
-  key = unicode.name_key(name)
+  spelling = without_joiners(name)
+  if spelling.is_empty() or spelling.char_list().any(is_hidden) { fail Mistake.hidden_in_name }
+  key = unicode.name_key(spelling)
   if @flights_by_key.get(key) is some(known) { return known }
 
   flight = @flights.size
@@ -84,9 +85,19 @@ fn Reader.flight_named(edit self, name: Str) -> Flight {
   flight
 }
 
-// The joiners U+200C and U+200D are allowed, since Indian scripts spell words with them.
+// These can't be refused, since Indian scripts spell words with them.
+fn without_joiners(name: Str) -> Text { name.replace("\u{200c}", "").replace("\u{200d}", "") }
+
 fn is_hidden(character: Char) -> Bool {
-  character.is_unsafe_to_print() or character is '\u{ad}' | '\u{200b}' | '\u{2060}' | '\u{feff}'
+  character.is_unsafe_to_print()
+    or unicode.is_default_ignorable(character)
+    or unicode.category(character) == :format
+    or is_drawn_blank(character)
+}
+
+// Such as the empty braille cell, or what's left of a pasted picture. No Unicode property has them.
+fn is_drawn_blank(character: Char) -> Bool {
+  character is '\u{2800}' | '\u{fffc}' | '\u{13441}' | '\u{13442}' | '\u{16fe4}' | '\u{1d159}'
 }
 
 fn parse_count(word: Str) -> Count? {

@@ -64,6 +64,10 @@ test "a stray joiner doesn't make a second flight" {
   expect parse("{rotation}{each("\u{200c}", "\u{200d}")} 175 1") == parse("{rotation} 175 1")
 }
 
+test "refuses a name that has only joiners" {
+  expect parse("crew a \u{200c}\u{200d} 1 0") fails :on_line(1, :hidden_in_name)
+}
+
 test "refuses a name with a variation selector, a filler or a blank symbol" {
   hidden = each("\u{34f}", "\u{fe0f}", "\u{3164}", "\u{2800}", "\u{fffc}")
   rotation = "aircraft AI101 AI102 170 0\naircraft AI102 AI101{hidden} 175 1"
