@@ -192,6 +192,13 @@ test "input that can't be used exits with 2" with scenarios {
   })
 }
 
+test "a comment that ends in a lone CR doesn't hide the rest of the list" with scenarios {
+  input = "crew x x 60 1 # standby\raircraft a b 170 0\raircraft b a 175 1\r"
+  with_tool(() => {
+    expect run_command("", input: input) == refusal("line 1: each line must end with LF or CR LF")
+  })
+}
+
 test "the help describes the list" with scenarios {
   with_tool(() => {
     expect run_command("--help").stdout.contains("KIND FROM TO MINUTES BACK")
