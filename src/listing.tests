@@ -26,6 +26,36 @@ test "a list reads back as it was written" (links: Links, has_gaps: Bool) {
   }
 }
 
+// All that Unicode says must end a line.
+table Ending          | characters: Str {
+  lf                  | "\n"
+  cr_lf               | "\r\n"
+  cr                  | "\r"
+  vertical_tab        | "\u{b}"
+  form_feed           | "\u{c}"
+  next_line           | "\u{85}"
+  line_separator      | "\u{2028}"
+  paragraph_separator | "\u{2029}"
+}
+
+data SeenLine { has_dependency: Bool, has_comment: Bool, ending: Ending }
+
+fn SeenLine.written(self) -> Text {
+  dependency = if @has_dependency { "crew a b 1 1" } else { "" }
+  comment = if @has_comment { "# crew b a 1 1" } else { "" }
+  "{dependency}{comment}{@ending.characters}"
+}
+
+test "a list is read whole or refused, however its lines end" (lines: List<SeenLine>) {
+  seen = lines.count(line => line.has_dependency)
+  listed = parse(lines.map(line => line.written()).join("")) catch _ {
+    expect seen == 0 or lines.any(line => line.ending is not :lf | :cr_lf)
+    return
+  }
+
+  expect listed.dependencies.size == seen
+}
+
 test "accepts a byte-order mark, CR LF and no-break spaces" {
   expect parse("\u{feff}crew a\u{a0}b 1 0\r\n\r\n") == parse("crew a b 1 0")
 }
