@@ -29,6 +29,8 @@
 - All flights share one period, even those that nothing connects.
 - A network with no circuit gets a timetable that works at any period, and exits with 0.
 - A list with no dependencies is refused. Only a list's first mistake is reported.
+- Lines end with LF or CR LF. A line with any other line break between its words, such as a lone CR
+  or U+2028, is refused, even if that's in a comment.
 - A name is refused if it has a control character or an invisible one: any that Unicode calls a
   format character or ignorable, even an emoji's variation selector, or one of a few blank symbols.
 - The joiners U+200C and U+200D are allowed in a name, since Indian scripts spell words with them.

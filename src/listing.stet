@@ -6,6 +6,7 @@ import ./network {
 
 pub table Mistake | message: Str {
   not_text        | "the line isn't UTF-8 text"
+  odd_line_break  | "each line must end with LF or CR LF"
   wrong_columns   | "expected five columns: KIND FROM TO MINUTES BACK"
   unknown_kind    | "KIND must be aircraft, crew or passengers"
   hidden_in_name  | "a flight's name has a control character or an invisible one"
@@ -55,6 +56,7 @@ fn Reader.add_line(edit self, line: Size, bytes: [u8]) {
 
   (before_comment, _) = bytes.cut('#')
   text = before_comment.utf8() else fail Mistake.not_text
+  if looks_like_several_lines(bytes) { fail Mistake.odd_line_break }
   words = unicode.words(text)
   if words.is_empty() { return }
 
@@ -69,6 +71,17 @@ fn Reader.add_line(edit self, line: Size, bytes: [u8]) {
   @total_back += back
   if @total_minutes > max_total or @total_back > max_total { fail Mistake.total_too_large }
   @dependencies.push(Dependency { line, kind, from, to, minutes, back })
+}
+
+// A comment would hide the lines after such a break. Editors disagree on whether it starts a new
+// line, so counting it as one could make `--drop` take the wrong connection.
+fn looks_like_several_lines(line: [u8]) -> Bool {
+  text = line.utf8_lossy()
+  for character in unicode.trim(text).chars {
+    if character is '\r' | '\u{b}' | '\u{c}' | '\u{85}' | '\u{2028}' | '\u{2029}' { return true }
+  }
+
+  false
 }
 
 // Two spellings of one flight would silently break its circuit and give too short a period. So

@@ -56,6 +56,18 @@ test "a list is read whole or refused, however its lines end" (lines: List<SeenL
   expect listed.dependencies.size == seen
 }
 
+test "a stray line break at either end of a line hides nothing, and isn't counted" {
+  stray = each(Ending.all.filter(ending => ending is not :lf | :cr_lf)).characters
+  expect parse("{stray}\n{stray}crew a b 1 0 # out{stray} \r\ncrew b a 1 1{stray}")
+    == parse("\ncrew a b 1 0\ncrew b a 1 1")
+}
+
+test "a comment needn't be UTF-8, but still can't hide a line" {
+  line = concat(["crew a b 1 0 # caf", [0xe9, 0x85], " open"])
+  expect parse(line) == parse("crew a b 1 0")
+  expect parse(concat([line, "\rcrew b a 1 1"])) fails :on_line(1, :odd_line_break)
+}
+
 test "accepts a byte-order mark, CR LF and no-break spaces" {
   expect parse("\u{feff}crew a\u{a0}b 1 0\r\n\r\n") == parse("crew a b 1 0")
 }
