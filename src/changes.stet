@@ -78,6 +78,7 @@ pub spec fn can_make(dependencies: [Dependency], change: Change) -> Bool {
 pub fn apply_all(listed: Network, requested: [Change]) -> Network {
   proved require listed.is_valid(added_aircraft: 0)
 
+  claim never panics
   claim succeeds == every change in requested { can_make(listed.dependencies, change) }
   claim if fails :no_such_line(line) {
     every d in listed.dependencies { d.line != line }

@@ -1,8 +1,8 @@
 import ./listing { parse }
 import ./model
-import ./samples { Links, lines_of, network_of }
+import ./samples { Link, Links, lines_of, network_of }
 
-test "sorts the flights exactly when there is no circuit" (links: Links) {
+fn expect_sorted_or_circular(links: [Link]) {
   network = network_of(links)
   circuits = model.all_circuits(network)
   match sort(network.flights.size, network.dependencies) {
@@ -10,9 +10,32 @@ test "sorts the flights exactly when there is no circuit" (links: Links) {
     :sorted(order) => {
       expect circuits.is_empty()
       expect order.sorted() == [0, 1, 2, 3, 4]
-      for d in network.dependencies { expect (try order.find(d.from)) < (try order.find(d.to)) }
+      for d in network.dependencies {
+        expect order.find(d.to) is some(place) and order[..place].has(d.from)
+      }
     }
   }
+}
+
+test "sorts the flights exactly when there is no circuit" (links: Links) {
+  expect_sorted_or_circular(links)
+}
+
+// Nothing is proved about the circle that the graph library reports, so this tries them all.
+test "that holds for every way of connecting four flights to each other" {
+  var possible = List<Link>()
+  for from in 0..4 {
+    for to in 0..4 {
+      if from != to {
+        possible.push(Link { kind: :crew, from, to, minutes: 0, back: 0 })
+      }
+    }
+  }
+
+  var choices: List<List<Link>> = [[]]
+  for link in possible { choices += choices.map(links => links + [link]) }
+  expect choices.size == 4096
+  for links in choices { expect_sorted_or_circular(links) }
 }
 
 test "the check refuses steps that don't form a circuit" {

@@ -33,6 +33,13 @@ const exit_bad_input: u8 = 2
 const exit_output_lost: u8 = 3
 
 fn main() -> u8 {
+  // The report is about the list that was read, after the changes that were asked for.
+  claim before changes.apply_all(original, asked) {
+    listing.parse returned original and Options.requested_changes returned asked
+  }
+
+  claim before report.answer(shown, _, _) { changes.apply_all returned shown }
+
   options = cli.read<Options>("timetable") catch e { return cli.report(e) }
   input = read_input(options.file) catch e { return complain(exit_bad_input, "{e}") }
   listed = listing.parse(input) catch e { return complain(exit_bad_input, describe_mistake(e)) }

@@ -10,8 +10,9 @@ pub fn answer(network: Network, outcome: Outcome, with_effects: Bool) -> Text {
   proved require network.is_valid(max_added)
   proved require match outcome {
     :impossible(circle) => solver.is_deadlock(network.dependencies, circle)
-    :workable(solution) =>
-      solution.solves(network.dependencies) and has_no_deadlock(network.dependencies)
+    :workable(solution) => solution.solves(network.dependencies)
+      and solution.is_earliest_for(network)
+      and has_no_deadlock(network.dependencies)
   }
 
   match outcome {
