@@ -8,6 +8,13 @@
 - **Which connections may be dropped?** Here any dependency is a connection, whatever it carries.
 - **Should departures fall on whole minutes?** SPEC.md asks for the exact period, so nothing is
   rounded, and a time may have a fraction of a minute.
+- **Should a list declare its flights?** Here any new name is a new flight, so a typo or a
+  look-alike dash can silently break a circuit. With declared flights, it would be refused.
+- **Should the limit of 10^18 count added aircraft?** Here it's on the list as it's written. So an
+  aircraft that takes the BACK column past it gets an exact answer, though the same edit by hand is
+  refused. That's the one exception to rule 6.
+- **How long can a real critical circuit be?** SPEC.md gives no size. Here it's taken to be some
+  hundreds of legs at most. Thousands can take minutes (see README.md), and would need another search.
 
 ## Rules that must always hold
 1. No flight leaves before its aircraft, crew and passengers are ready, in any repetition.
@@ -39,4 +46,3 @@
 - Dropping a line twice is the same as once, and a dropped line stays dropped if an aircraft is
   added to it.
 - With `--add-aircraft` or `--drop`, the exit code is that of the changed network.
-- The limit of 10^18 is on the list as it's written. Added aircraft may take the BACK column past it.

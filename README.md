@@ -26,6 +26,9 @@ flying time, and a rotation's BACKs add up to the number of aircraft that fly it
 KIND is `aircraft`, `crew` or `passengers`. A flight's name is one word, and its case is ignored.
 MINUTES and BACK are whole numbers from 0, and each column may add up to 10^18.
 
+A misspelled name makes another flight, even if only its kind of dash differs. That can break a
+circuit and give too short a period, so check that the timetable shows each flight once.
+
 ## The report
 
     Shortest period: 142 1/2 minutes (2:22 1/2)
@@ -71,12 +74,22 @@ The first two can be repeated and mixed. They give the whole report for the chan
 
 The exit code is 0 for a timetable, 1 if flights wait on each other in a circle within one
 repetition (the circle is printed), 2 for a mistake in the list or the options, and 3 if output was
-lost.
+lost. If its reader goes away, as with `| head`, it ends quietly with 141.
 
 ## Speed
-On four cores, a random network of 2,500 flights and 25,000 dependencies takes 0.1 s. The last table
-solves the network again for the critical circuit's connections, so if that circuit runs through all
-2,500 flights, it takes 11 s. Without that table, a million dependencies take 3 s and 620 MB.
+On four cores, a random network of 2,500 flights and 25,000 dependencies takes 0.1 s. Without the
+last table, a million random dependencies take 3 to 4 s and about 600 MB.
+
+Long chains of connections that reach back can be far slower, depending on their times and their
+order in the list. The search can grow with the square of a chain's length. The last table searches
+again for the critical circuit's connections, so it can grow with the cube. These times are for one
+rotation of equal legs, each of which reaches back one repetition:
+
+| Rotation | Listed first leg first | Listed last leg first |
+|-|-|-|
+| 600 legs, each with a crew line too | 0.1 s | 2 s |
+| 2,500 legs, each with a crew line too | 2 s | 140 s |
+| 40,000 legs, with `--no-what-if` | 0.2 s | 33 s |
 
 ## How sure it is
 The proofs start at the dependencies that were read, and stop at the answer before it's put into
@@ -94,7 +107,7 @@ words. Between those, it's **proved** that:
   list that's accepted, with any aircraft added or connections dropped.
 - The requested changes take out just the dropped lines, add 1 to BACK for each added aircraft, and
   keep every flight. They're refused exactly when one names a line with no connection, or adds an
-  aircraft to crew or passengers.
+  aircraft to crew or passengers. The answer that's reported is for the list with those changes.
 - Each what-if figure is the period of the list with that one edit, even where one figure is shared
   along an unbranched stretch.
 - No change or set of changes lengthens the period, and one change off the critical circuit leaves
@@ -108,7 +121,8 @@ Nothing is proved about time or memory.
 
 These are **only tested**:
 - Reading the list and the options. It's proved only that an accepted list keeps its limits.
-- Writing the answer out as text, including which lines the what-if table shows, and the exit codes.
+- Writing the answer out as text, and the exit codes. That includes which lines the what-if table
+  shows, which column a figure goes in, and the "As listed" line above a changed network's report.
 - That a circuit is shown from its first line, and takes no line twice.
 
 The tests use examples, a model that tries every circuit, and test/audit.py, which audits the built
