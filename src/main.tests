@@ -199,6 +199,62 @@ test "a comment that ends in a lone CR doesn't hide the rest of the list" with s
   })
 }
 
+test "a name with another kind of dash is the same flight" with scenarios {
+  input = """
+    aircraft DEL-BOM BOM-DEL 170 0
+    aircraft BOM-DEL DEL\u{2011}BOM 175 1
+    crew X X 60 1
+    """
+  stdout = """
+    Shortest period: 345 minutes (5:45)
+
+    Critical circuit: 345 minutes over 1 repetition
+    Line  Kind      From     To       Minutes  Back
+       1  aircraft  DEL-BOM  BOM-DEL      170     0
+       2  aircraft  BOM-DEL  DEL-BOM      175     1
+
+    Timetable: each flight leaves at this time, and again every period
+    Flight   Minute  Time
+    DEL-BOM    0     0:00
+    X          0     0:00
+    BOM-DEL  170     2:50
+
+    Slack: the minutes that each connection has to spare
+    Line  Kind      From     To       Minutes  Back  Slack
+       1  aircraft  DEL-BOM  BOM-DEL      170     0    0
+       2  aircraft  BOM-DEL  DEL-BOM      175     1    0
+       3  crew      X        X             60     1  285
+
+    What if: the shortest period, in minutes, after one change
+    Line  Kind      From     To       Minutes  Back  Add aircraft  Drop
+       1  aircraft  DEL-BOM  BOM-DEL      170     0  172 1/2       60
+       2  aircraft  BOM-DEL  DEL-BOM      175     1  172 1/2       60
+    A change to any other line leaves the period as it is.
+
+    """
+  with_tool(() => {
+    expect run_command("", input: input) == CommandResult { stdout }
+  })
+}
+
+test "mixed dashes don't hide a circle, and a flight keeps its first dash" with scenarios {
+  input = """
+    crew DEL\u{2013}BOM BOM-DEL 170 0
+    passengers bom\u{2212}del DEL\u{2014}BOM 160 0
+    """
+  stdout = """
+    Impossible: these flights wait on each other within one repetition.
+    Line  Kind        From     To       Minutes  Back
+       1  crew        DEL\u{2013}BOM  BOM-DEL      170     0
+       2  passengers  BOM-DEL  DEL\u{2013}BOM      160     0
+    One of these connections has to be dropped, or has to reach back a repetition.
+
+    """
+  with_tool(() => {
+    expect run_command("", input: input) == CommandResult { exit_code: 1, stdout }
+  })
+}
+
 test "the help describes the list" with scenarios {
   with_tool(() => {
     expect run_command("--help").stdout.contains("KIND FROM TO MINUTES BACK")
