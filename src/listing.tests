@@ -144,6 +144,35 @@ test "any letter, mark or digit of a script used in India makes a different name
   }
 }
 
+fn all_dashes() -> List<Char> { characters_with("Dash_Punctuation") + ['\u{2212}'] }
+
+test "any two dashes make the same flight, wherever they are in a name" {
+  name = each("DEL-BOM", "-DEL", "DEL-", "-", "DEL--BOM-2", "दिल्ली-\u{200d}गोवा", "e-\u{301}")
+  for first in all_dashes() {
+    for second in all_dashes() {
+      from = name.replace("-", "{first}")
+      to = name.replace("-", "{second}").lower_ascii()
+      expect parse("crew {from} {to} 1 1").flights == [from]
+    }
+  }
+}
+
+test "each dash counts as a character" {
+  for dash in all_dashes() {
+    expect parse("crew DELBOM DEL{dash}BOM 1 0\ncrew DEL-{dash}BOM DEL--BOM 1 1").flights
+      == ["DELBOM", "DEL{dash}BOM", "DEL-{dash}BOM"]
+  }
+}
+
+test "no other punctuation mark or mathematical symbol counts as a dash" {
+  dashes = all_dashes()
+  for character in characters_with(each("Punctuation", "Math_Symbol")) {
+    if character == '#' { continue }  // It starts a comment.
+    is_one_flight = parse("crew DEL-BOM DEL{character}BOM 1 1").flights.size == 1
+    expect is_one_flight == dashes.has(character)
+  }
+}
+
 test "refuses a number that isn't whole, or is out of range" {
   word = each("-1", "1.5", "1:30", "ten", "1000000000000000001", "99999999999999999999")
   expect parse("crew a b {word} 0") fails :on_line(1, :bad_minutes)
