@@ -8,8 +8,8 @@
 - **Which connections may be dropped?** Here any dependency is a connection, whatever it carries.
 - **Should departures fall on whole minutes?** SPEC.md asks for the exact period, so nothing is
   rounded, and a time may have a fraction of a minute.
-- **Should a list declare its flights?** Here any new name is a new flight, so a typo or a
-  look-alike dash can silently break a circuit. With declared flights, it would be refused.
+- **Should a list declare its flights?** Here any new name is a new flight, so a typo can
+  silently break a circuit. With declared flights, it would be refused.
 - **Should the limit of 10^18 count added aircraft?** Here it's on the list as it's written. So an
   aircraft that takes the BACK column past it gets an exact answer, though the same edit by hand is
   refused. That's the one exception to rule 6.

@@ -23,11 +23,14 @@ flying time, and a rotation's BACKs add up to the number of aircraft that fly it
     passengers DEL-BOM  BOM-BLR  190      1
     passengers BLR-BOM  BOM-DEL  160      1
 
-KIND is `aircraft`, `crew` or `passengers`. A flight's name is one word, and its case is ignored.
-MINUTES and BACK are whole numbers from 0, and each column may add up to 10^18.
+KIND is `aircraft`, `crew` or `passengers`. MINUTES and BACK are whole numbers from 0, and each
+column may add up to 10^18.
 
-A misspelled name makes another flight, even if only its kind of dash differs. That can break a
-circuit and give too short a period, so check that the timetable shows each flight once.
+A flight's name is one word, and its case is ignored. All that Unicode calls dash punctuation, and
+the minus sign U+2212, counts as `-`. DELBOM, DEL-BOM and DEL--BOM are three flights.
+
+A misspelled name makes another flight. That can break a circuit and give too short a period, so
+check that the timetable shows each flight once.
 
 ## The report
 

@@ -85,9 +85,9 @@ fn looks_like_several_lines(line: [u8]) -> Bool {
 }
 
 // Two spellings of one flight would silently break its circuit and give too short a period. So
-// case and joiners are ignored, and other characters that the planner can't see are refused.
+// case, joiners and the kind of a dash are ignored, and other invisible characters are refused.
 fn Reader.flight_named(edit self, name: Str) -> Flight {
-  spelling = without_joiners(name)
+  spelling = plain_spelling(name)
   if spelling.is_empty() or spelling.char_list().any(is_hidden) { fail Mistake.hidden_in_name }
   key = unicode.name_key(spelling)
   if @flights_by_key.get(key) is some(known) { return known }
@@ -98,8 +98,24 @@ fn Reader.flight_named(edit self, name: Str) -> Flight {
   flight
 }
 
+fn plain_spelling(name: Str) -> Text {
+  var spelling = ""
+  for character in name.chars {
+    if is_joiner(character) { continue }
+    spelling.push_char(if is_dash(character) { '-' } else { character })
+  }
+
+  spelling
+}
+
 // These can't be refused, since Indian scripts spell words with them.
-fn without_joiners(name: Str) -> Text { name.replace("\u{200c}", "").replace("\u{200d}", "") }
+fn is_joiner(character: Char) -> Bool { character is '\u{200c}' | '\u{200d}' }
+
+fn is_dash(character: Char) -> Bool {
+  character == minus_sign or unicode.category(character) == :dash_punctuation
+}
+
+const minus_sign: Char = '\u{2212}'
 
 fn is_hidden(character: Char) -> Bool {
   character.is_unsafe_to_print()
