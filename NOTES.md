@@ -1,20 +1,7 @@
 # Notes
 
 ## Open questions
-- **Is a circle within one repetition impossible even if all its times are 0?** Its flights could
-  leave at the same instant. SPEC.md makes no exception, so it's reported as impossible.
-- **What does adding an aircraft mean?** Here a spare waits at one aircraft connection, so that
-  connection reaches back one more repetition. Rotations aren't planned again.
-- **Which connections may be dropped?** Here any dependency is a connection, whatever it carries.
-- **Should departures fall on whole minutes?** SPEC.md asks for the exact period, so nothing is
-  rounded, and a time may have a fraction of a minute.
-- **Should a list declare its flights?** Here any new name is a new flight, so a typo can
-  silently break a circuit. With declared flights, it would be refused.
-- **Should the limit of 10^18 count added aircraft?** Here it's on the list as it's written. So an
-  aircraft that takes the BACK column past it gets an exact answer, though the same edit by hand is
-  refused. That's the one exception to rule 6.
-- **How long can a real critical circuit be?** SPEC.md gives no size. Here it's taken to be some
-  hundreds of legs at most. Thousands can take minutes (see README.md), and would need another search.
+None.
 
 ## Rules that must always hold
 1. No flight leaves before its aircraft, crew and passengers are ready, in any repetition.
@@ -26,16 +13,44 @@
 5. A connection's slack is exactly the time that it has to spare, and is never negative.
 6. The effect that I'm shown for an added aircraft or a dropped connection is what I'd get by
    editing my list. Neither ever lengthens the period.
+7. If my list declares its flights, I get a report only when each name in it is declared, and its
+   timetable has exactly the declared flights, once each.
+8. Changing the kind of a dash in a name, or declaring all of my flights, never changes the period,
+   a flight's time, a slack or a what-if figure.
 
 ## Other rules
+The owner has settled these:
+- A circle within one repetition is impossible even at 0 minutes.
+- An added aircraft is one more BACK on an aircraft line.
+- A connection of any kind may be dropped.
+- Times are exact, and may have fractions of a minute.
+- The limit of 10^18 is on the list as it's written. So an aircraft that takes the BACK column past
+  it gets an exact answer, though the same edit by hand is refused: the one exception to rule 6.
+- A real critical circuit has some hundreds of legs at most, so today's search will do.
+- The check of a circle on each run is enough.
+
+For declarations:
+- `declare` may be in any case. With no name after it, it's a mistake. Declared names are checked
+  and compared as other names are, and declaring a flight twice is the same as once.
+- An undeclared name is refused even if `--drop` names its line, or the network would be impossible.
+  The message gives the line, and the whole name as that line spells it.
+- A declaration has a line number, but it's no connection, so `--drop` and `--add-aircraft` refuse it.
+
+For every list:
+- A flight is printed as the list first spells it, and flights that leave together come in the order
+  in which the list first names them. A declaration counts for both.
 - Each flight leaves as early as it can from minute 0. Its time isn't folded into one period or one
   day, so that BACK keeps the meaning that it has in the list.
 - Slack is measured in that timetable, so a connection off the critical circuit can have none too.
 - If several circuits tie, one is shown, starting from its first line in the list. The same goes for
-  impossible circles.
+  impossible circles. Which one can depend on the order in which flights are first named, so a
+  declaration can change it. The what-if table then gains or loses only lines at which no change
+  alters the period.
 - All flights share one period, even those that nothing connects.
 - A network with no circuit gets a timetable that works at any period, and exits with 0.
-- A list with no dependencies is refused. Only a list's first mistake is reported.
+- A list with no dependencies is refused, even if it declares flights.
+- Only a list's first mistake is reported, but an undeclared name comes after any other mistake,
+  wherever that is. Within a line, an undeclared FROM comes before an undeclared TO.
 - Lines end with LF or CR LF. A line with any other line break between its words, such as a lone CR
   or U+2028, is refused, even if that's in a comment.
 - A name is refused if it has a control character or an invisible one: any that Unicode calls a
