@@ -29,8 +29,22 @@ column may add up to 10^18.
 A flight's name is one word, and its case is ignored. All that Unicode calls dash punctuation, and
 the minus sign U+2212, counts as `-`. DELBOM, DEL-BOM and DEL--BOM are three flights.
 
-A misspelled name makes another flight. That can break a circuit and give too short a period, so
-check that the timetable shows each flight once.
+### Declaring flights
+A mistyped name can break a circuit and give too short a period. To catch it, say which flights
+there are:
+
+    declare DEL-BOM BOM-DEL
+    declare BOM-BLR BLR-BOM  # the Bengaluru shuttle
+
+A list may have any number of these lines, anywhere. If it has one, each FROM and TO must be
+declared, or the list is refused:
+
+    timetable: line 4: DEL-BMO isn't declared
+
+A declared flight that no dependency names is in the timetable at minute 0.
+
+**Without declarations, a typo still makes a new flight. A typo that spells another declared flight
+is never caught.**
 
 ## The report
 

@@ -1,4 +1,5 @@
 // Reads a planner's list, which has a line such as `crew AI101 AI102 165 1` for each dependency.
+// It may also say which flights there are, in lines such as `declare AI101 AI102`.
 import unicode
 import ./network {
   Count, Dependency, Flight, Kind, Network, is_in_line_order, max_total, names_known_flights,
@@ -8,6 +9,7 @@ pub table Mistake | message: Str {
   not_text        | "the line isn't UTF-8 text"
   odd_line_break  | "each line must end with LF or CR LF"
   wrong_columns   | "expected five columns: KIND FROM TO MINUTES BACK"
+  no_names        | "expected at least one flight's name after declare"
   unknown_kind    | "KIND must be aircraft, crew or passengers"
   hidden_in_name  | "a flight's name has a control character or an invisible one"
   bad_minutes     | "MINUTES must be a whole number from 0 to 10^18"
@@ -15,7 +17,7 @@ pub table Mistake | message: Str {
   total_too_large | "the MINUTES or BACK column adds up to more than 10^18"
 }
 
-pub type Error = empty | on_line(line: Size, mistake: Mistake)
+pub type Error = empty | on_line(line: Size, mistake: Mistake) | undeclared(line: Size, name: Text)
 
 // Flights are numbered in the order in which they're first named.
 pub fn parse(input: [u8]) -> Network {
@@ -29,13 +31,13 @@ pub fn parse(input: [u8]) -> Network {
     reader.add_line(index + 1, line) catch mistake { fail Error.on_line(index + 1, mistake) }
   }
 
-  if reader.dependencies.is_empty() { fail Error.empty }
-  Network { flights: reader.flights, dependencies: reader.dependencies }
+  reader.finish()
 }
 
 type Reader {
   flights: List<Text> = [],
   flights_by_key: Map<Text, Flight> = Map(),
+  declared: Set<Flight> = Set(),
   dependencies: List<Dependency> = [],
   total_minutes: Int = 0,
   total_back: Int = 0,
@@ -59,6 +61,7 @@ fn Reader.add_line(edit self, line: Size, bytes: [u8]) {
   if looks_like_several_lines(bytes) { fail Mistake.odd_line_break }
   words = unicode.words(text)
   if words.is_empty() { return }
+  if words[0].equals_no_case_ascii("declare") { return @declare(words[1..]) }
 
   [kind_word, from_name, to_name, minutes_word, back_word] = words else fail Mistake.wrong_columns
   kind = Kind.from_name(kind_word.lower_ascii()) else fail Mistake.unknown_kind
@@ -72,6 +75,28 @@ fn Reader.add_line(edit self, line: Size, bytes: [u8]) {
   if @total_minutes > max_total or @total_back > max_total { fail Mistake.total_too_large }
   @dependencies.push(Dependency { line, kind, from, to, minutes, back })
 }
+
+fn Reader.declare(edit self, names: [Str]) {
+  if names.is_empty() { fail Mistake.no_names }
+  for name in names {
+    flight = @flight_named(name)
+    _ = @declared.add(flight)
+  }
+}
+
+// A name can only be found undeclared once every line is read, since a declaration may come last.
+fn Reader.finish(take self) -> Network {
+  if @dependencies.is_empty() { fail Error.empty }
+  for d in @dependencies {
+    // No earlier line names such a flight, so its first spelling is this line's.
+    if not @allows(d.from) { fail Error.undeclared(d.line, @flights[d.from]) }
+    if not @allows(d.to) { fail Error.undeclared(d.line, @flights[d.to]) }
+  }
+
+  Network { flights: @flights, dependencies: @dependencies }
+}
+
+fn Reader.allows(self, flight: Flight) -> Bool { @declared.is_empty() or @declared.has(flight) }
 
 // A comment would hide the lines after such a break. Editors disagree on whether it starts a new
 // line, so counting it as one could make `--drop` take the wrong connection.

@@ -77,7 +77,7 @@ test "a flight keeps its first spelling, whatever its case later" {
 }
 
 test "refuses a list with no dependencies" {
-  expect parse(each("", "\n", "# nothing yet\n")) fails :empty
+  expect parse(each("", "\n", "# nothing yet\n", "declare a b\n")) fails :empty
 }
 
 test "names the line of each mistake" {
@@ -183,4 +183,16 @@ test "each column may add up to 10^18, and no more" {
   largest = "crew a b 1000000000000000000 1000000000000000000\n"
   expect parse("{largest}crew b a 0 0").dependencies.size == 2
   expect parse("{largest}crew b a {each("1 0", "0 1")}") fails :on_line(2, :total_too_large)
+}
+
+test "a declaration is checked as any other line is" {
+  expect parse("declare a {each("b\u{200b}", "\u{200d}")}") fails :on_line(1, :hidden_in_name)
+  expect parse("declare a\rcrew a a 1 1") fails :on_line(1, :odd_line_break)
+  expect parse(concat(["declare a", [0xff]])) fails :on_line(1, :not_text)
+}
+
+test "only a line's first word can make it a declaration" {
+  expect parse("# declare a\ncrew declare b 1 0").flights == ["declare", "b"]
+  expect parse("declare declare crew 1 0\ncrew crew 1 1 0").flights == ["declare", "crew", "1", "0"]
+  expect parse("declared a b 1 0") fails :on_line(1, :unknown_kind)
 }

@@ -12,6 +12,9 @@ import ./solver
 // FILE, or standard input, has a line for each dependency: KIND FROM TO MINUTES BACK.
 // Flight TO leaves at least MINUTES after flight FROM left, BACK repetitions earlier.
 // KIND is aircraft, crew or passengers. A # starts a comment.
+//
+// To catch mistyped names, say which flights there are, on any lines: declare NAME...
+// If a list declares any flight, each FROM and TO must be declared.
 data Options {
   file: cli.FileOrDash?,
   add_aircraft: List<Size>,  // add an aircraft at the connection on this line of the list
@@ -67,6 +70,7 @@ fn describe_mistake(error: listing.Error) -> Text {
   match error {
     :empty => "no dependencies are listed"
     :on_line(line, mistake) => "line {line}: {mistake.message}"
+    :undeclared(line, name) => "line {line}: {name} isn't declared"
   }
 }
 

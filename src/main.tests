@@ -255,9 +255,151 @@ test "mixed dashes don't hide a circle, and a flight keeps its first dash" with 
   })
 }
 
+test "a mistyped name is refused if the flights are declared" with scenarios {
+  input = """
+    declare DEL-BOM BOM-DEL
+    aircraft DEL-BOM BOM-DEL 170 0
+    aircraft BOM-DEL Del-Bmo 175 1
+    """
+  with_tool(() => {
+    expect run_command("", input: input) == refusal("line 3: Del-Bmo isn't declared")
+  })
+}
+
+test "an undeclared name is shown whole, as it's spelled" with scenarios {
+  name = each("del\u{2011}Goi", "क्\u{200d}ष\u{200c}", `{"a\b"}`, "दिल्ली".repeat(500))
+  with_tool(() => {
+    expect run_command("", input: "declare a\ncrew a {name} 1 1")
+      == refusal("line 2: {name} isn't declared")
+  })
+}
+
+test "an undeclared name is refused on a dropped line, and in an impossible list" with scenarios {
+  input = """
+    declare AI101 AI102
+    crew AI101 AI102 170 0
+    crew AI102 AI101 175 0
+    passengers AI102 AI103 160 1
+    passengers AI104 AI101 160 1
+    """
+  with_tool(() => {
+    expect run_command("--drop 4", input: input) == refusal("line 4: AI103 isn't declared")
+  })
+}
+
+test "a declaration with no name is reported before an undeclared name above it" with scenarios {
+  input = """
+    declare AI101 AI102
+    aircraft AI101 AI120 170 0
+    aircraft AI102 AI101 175 1
+    declare  # the rest
+    """
+  with_tool(() => {
+    expect run_command("", input: input)
+      == refusal("line 4: expected at least one flight's name after declare")
+  })
+}
+
+test "a declaration isn't a connection" with scenarios {
+  input = """
+    declare AI101 AI102
+    aircraft AI101 AI102 170 0
+    aircraft AI102 AI101 175 1
+    """
+  option = each("--add-aircraft", "--drop")
+  with_tool(() => {
+    expect run_command("{option} 1", input: input) == refusal("there's no connection on line 1")
+  })
+}
+
+test "a declaration spells and orders flights, and puts each in the timetable" with scenarios {
+  input = """
+    declare GOI-BOM DEL-BOM  # Goa isn't connected yet
+    aircraft del\u{2010}bom BOM-DEL 170 0
+    aircraft BOM-DEL DEL-BOM 175 2
+    DECLARE bom-del Del-Bom BOM-GOI
+    """
+  stdout = """
+    Shortest period: 172 1/2 minutes (2:52 1/2)
+
+    Critical circuit: 345 minutes over 2 repetitions
+    Line  Kind      From     To       Minutes  Back
+       2  aircraft  DEL-BOM  BOM-DEL      170     0
+       3  aircraft  BOM-DEL  DEL-BOM      175     2
+
+    Timetable: each flight leaves at this time, and again every period
+    Flight   Minute  Time
+    GOI-BOM    0     0:00
+    DEL-BOM    0     0:00
+    BOM-GOI    0     0:00
+    BOM-DEL  170     2:50
+
+    Slack: the minutes that each connection has to spare
+    Line  Kind      From     To       Minutes  Back  Slack
+       2  aircraft  DEL-BOM  BOM-DEL      170     0  0
+       3  aircraft  BOM-DEL  DEL-BOM      175     2  0
+
+    What if: the shortest period, in minutes, after one change
+    Line  Kind      From     To       Minutes  Back  Add aircraft  Drop
+       2  aircraft  DEL-BOM  BOM-DEL      170     0  115           any
+       3  aircraft  BOM-DEL  DEL-BOM      175     2  115           any
+    A change to any other line leaves the period as it is.
+
+    """
+  with_tool(() => {
+    expect run_command("", input: input) == CommandResult { stdout }
+  })
+}
+
+test "changes count a declaration's line, and keep its flights" with scenarios {
+  input = """
+    aircraft 101 102 170 0
+    aircraft 102 101 175 1
+    declare 101 102 103 104
+    passengers 102 103 160 0
+    passengers 103 104 90 1
+    """
+  stdout = """
+    As listed, the shortest period is 345 minutes (5:45). In this report:
+    - line 2 has one more aircraft
+    - line 5 is dropped
+
+    Shortest period: 172 1/2 minutes (2:52 1/2)
+
+    Critical circuit: 345 minutes over 2 repetitions
+    Line  Kind      From  To   Minutes  Back
+       1  aircraft  101   102      170     0
+       2  aircraft  102   101      175     2
+
+    Timetable: each flight leaves at this time, and again every period
+    Flight  Minute  Time
+    101       0     0:00
+    104       0     0:00
+    102     170     2:50
+    103     330     5:30
+
+    Slack: the minutes that each connection has to spare
+    Line  Kind        From  To   Minutes  Back  Slack
+       1  aircraft    101   102      170     0  0
+       2  aircraft    102   101      175     2  0
+       4  passengers  102   103      160     0  0
+
+    What if: the shortest period, in minutes, after one change
+    Line  Kind      From  To   Minutes  Back  Add aircraft  Drop
+       1  aircraft  101   102      170     0  115           any
+       2  aircraft  102   101      175     2  115           any
+    A change to any other line leaves the period as it is.
+
+    """
+  with_tool(() => {
+    expect run_command("--add-aircraft 2 --drop 5", input: input) == CommandResult { stdout }
+  })
+}
+
 test "the help describes the list" with scenarios {
   with_tool(() => {
-    expect run_command("--help").stdout.contains("KIND FROM TO MINUTES BACK")
+    help = run_command("--help").stdout
+    expect help.contains("KIND FROM TO MINUTES BACK") and help.contains("declare NAME...")
   })
 }
 
