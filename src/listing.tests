@@ -196,3 +196,93 @@ test "only a line's first word can make it a declaration" {
   expect parse("declare declare crew 1 0\ncrew crew 1 1 0").flights == ["declare", "crew", "1", "0"]
   expect parse("declared a b 1 0") fails :on_line(1, :unknown_kind)
 }
+
+// Each flight has several spellings, and there are so few that generated lines often share one.
+table Route  | spellings: Str {
+  no_dash    | "DELBOM delbom Del\u{200d}Bom"
+  one_dash   | "DEL-BOM del\u{2011}bom DEL\u{2212}BOM"
+  two_dashes | "DEL--BOM Del\u{2013}-Bom DEL-\u{200c}\u{2014}BOM"
+}
+
+data Name { route: Route, spelling: Spelling }
+type Spelling = Int where 0 <= it <= 2
+
+fn Name.written(self) -> Text { @route.spellings.words().list()[@spelling] }
+
+type Line = declaration(Names) | dependency(from: Name, to: Name) | comment
+type Names = List<Name> where 1 <= it.size <= 3
+type Lines = List<Line> where it.size <= 6
+
+fn Line.written(self) -> Text {
+  match self {
+    :declaration(names) => "Declare {names.map(name => name.written()).join(" ")}# DELBOM"
+    :dependency(from, to) => "crew {from.written()} {to.written()} 1 0"
+    :comment => "# declare DEL-BOM"
+  }
+}
+
+data Mention { line: Size, name: Name, is_declaration: Bool }
+
+fn mentions_in(lines: [Line]) -> List<Mention> {
+  var mentions = List<Mention>()
+  for index, line in lines {
+    names: List<Name> = match line {
+      :declaration(declared) => declared
+      :dependency(from, to) => [from, to]
+      :comment => []
+    }
+
+    is_declaration = line is :declaration(_)
+    for name in names {
+      mentions.push(Mention { line: index + 1, name, is_declaration })
+    }
+  }
+
+  mentions
+}
+
+fn error_in(input: Str) -> Error {
+  _ = parse(input) catch error { return error }
+  panic("the list was accepted")
+}
+
+test "a list has each of its flights once, or is refused at its first undeclared name" (
+  lines: Lines,
+) {
+  input = lines.map(line => line.written()).join("\n")
+  mentions = mentions_in(lines)
+  declared = mentions.filter(m => m.is_declaration).map(m => m.name.route)
+  used = mentions.filter(m => not m.is_declaration)
+  undeclared = used.filter(m => not declared.is_empty() and not declared.has(m.name.route))
+
+  if used.is_empty() {
+    expect parse(input) fails :empty
+  } else if undeclared.first() is some(first) {
+    expect error_in(input) == :undeclared(first.line, first.name.written())
+  } else {
+    var firsts = List<Name>()
+    for m in mentions {
+      if firsts.all(name => name.route != m.name.route) { firsts.push(m.name) }
+    }
+
+    Network { flights, dependencies } = parse(input)
+    expect flights == firsts.map(name => name.written())
+    expect dependencies.flat_map(d => [
+      (d.line, firsts[d.from].route),
+      (d.line, firsts[d.to].route),
+    ]) == used.map(m => (m.line, m.name.route))
+  }
+}
+
+test "any other mistake comes before an undeclared name, wherever it is" (lines: Lines) {
+  wrong = each("declare", "crew a b 1", "cargo a b 1 0", "crew a b 1 x", "declare a\u{ad}")
+  for index in 0..=lines.size {
+    var written = lines.map(line => line.written())
+    written.insert(index, wrong)
+    expect error_in(written.join("\n")) is :on_line(line, _) and line == index + 1
+  }
+}
+
+test "an undeclared FROM is reported before an undeclared TO" {
+  expect parse("crew a a 1 1\ncrew c b 1 1\ndeclare a") fails :undeclared(2, "c")
+}

@@ -20,14 +20,23 @@ NO_CIRCUIT = "no circuit limits the period"
 rng = random.Random(1)
 
 
-def written(network):
-    """A network maps line numbers to dependencies. The lines between are blank, or comments."""
+def written(network, declared):
+    """A network maps line numbers to dependencies. The lines between declare, or are fillers."""
+    lines = range(1, max(network) + 2)
+    free = [line for line in lines if line not in network]
+    words = dict(network)
+    for flight in declared:
+        words.setdefault(rng.choice(free), ["declare"]).append(flight)
     return "".join(
-        " ".join(map(str, network[line])) + rng.choice(["\n", "\r\n", " # 1 2\n"])
-        if line in network
+        " ".join(map(str, words[line])) + rng.choice(["\n", "\r\n", " # 1 2\n"])
+        if line in words
         else rng.choice(FILLERS) + "\n"
-        for line in range(1, max(network) + 2)
+        for line in lines
     )
+
+
+def flights_in(network):
+    return {flight for d in network.values() for flight in (d.source, d.target)}
 
 
 def edited(network, added=(), dropped=()):
@@ -160,12 +169,12 @@ def audit_preface(listed, added, dropped, preface):
     assert sorted(changes) == sorted(expected)
 
 
-def audit(listed, added=(), dropped=(), what_if=True, most_rows=None):
+def audit(listed, added=(), dropped=(), what_if=True, most_rows=None, declared=()):
     """Runs the program, audits all that it prints, and returns what it found."""
     options = [f"--add-aircraft={line}" for line in added] + [f"--drop={line}" for line in dropped]
     rng.shuffle(options)
     command = [os.environ["PROGRAM"], *options] + ([] if what_if else ["--no-what-if"])
-    run = subprocess.run(command, input=written(listed), capture_output=True, text=True)
+    run = subprocess.run(command, input=written(listed, declared), capture_output=True, text=True)
     assert run.stderr == "", run.stderr
 
     sections = run.stdout.split("\n\n")
@@ -173,7 +182,7 @@ def audit(listed, added=(), dropped=(), what_if=True, most_rows=None):
         audit_preface(listed, added, dropped, sections.pop(0))
     report = {re.match(r"[^:,]*", section)[0]: section for section in sections}
 
-    flights = {flight for d in listed.values() for flight in (d.source, d.target)}
+    flights = set(declared) or flights_in(listed)
     network = edited(listed, added, dropped)
     found = audit_answer(flights, network, report)
     assert run.returncode == (1 if found == IMPOSSIBLE else 0)
@@ -223,6 +232,13 @@ def audit_random_changes(network):
     return audit(network, added, dropped=rng.choices(list(network), k=rng.randint(0, 3)))
 
 
+def audit_declared(network, most_rows=None):
+    """Each what-if figure is compared with the period of an edited list that declares nothing."""
+    declared = [*sorted(flights_in(network)), "Spare", "Spare"]
+    rng.shuffle(declared)
+    assert audit(network, most_rows=most_rows, declared=declared) == audit(network, what_if=False)
+
+
 for _ in range(10):
     audit(random_network(30, 150))
     audit(random_network(30, 60, most_minutes=2))  # Many circuits tie.
@@ -250,3 +266,9 @@ audit(largest, added=2 * list(largest))
 audit(random_network(2_500, 25_000), most_rows=2)
 rotation = [("aircraft", f"F{i}", f"F{(i + 1) % 2_500}", 60 + i, 1) for i in range(2_500)]
 audit(numbered(rotation), most_rows=5)
+
+# Declarations give the flights another order, which matters most where circuits tie.
+for _ in range(100):
+    audit_declared(random_network(6, 10, most_minutes=2))
+    audit_declared(random_network(4, rng.randint(1, 7), least_back=0))
+audit_declared(random_network(2_500, 25_000), most_rows=2)
