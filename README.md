@@ -109,8 +109,11 @@ rotation of equal legs, each of which reaches back one repetition:
 | 40,000 legs, with `--no-what-if` | 0.2 s | 33 s |
 
 ## How sure it is
-The proofs start at the dependencies that were read, and stop at the answer before it's put into
-words. Between those, it's **proved** that:
+The proofs start at the dependencies and declarations that were read, and stop at the answer before
+it's put into words. Between those, it's **proved** that:
+- A list with dependencies and declarations is accepted exactly when each FROM and TO is declared.
+  Its flights are then exactly the declared ones. A name that's called undeclared is the first such
+  one, FROM before TO.
 - The timetable satisfies every dependency in every repetition, and would at any longer period. Each
   slack is exactly the time to spare.
 - Every flight has a time, none is before minute 0, and no other such timetable at that period lets
@@ -137,11 +140,13 @@ Each timetable and critical circuit is checked again too, though those checks ar
 Nothing is proved about time or memory.
 
 These are **only tested**:
-- Reading the list and the options. It's proved only that an accepted list keeps its limits.
+- Reading the list's lines and the options. It's proved only that an accepted list keeps its limits.
+- Which names are the same flight, so that each is in the timetable once, and which spelling is shown.
+- That changing a dash, or declaring every flight, changes no period, time, slack or what-if figure.
 - Writing the answer out as text, and the exit codes. That includes which lines the what-if table
   shows, which column a figure goes in, and the "As listed" line above a changed network's report.
 - That a circuit is shown from its first line, and takes no line twice.
 
 The tests use examples, a model that tries every circuit, and test/audit.py, which audits the built
 program's reports with exact fractions. The audit meets workable and impossible networks, those with
-no circuit, both kinds of change, and lists with comments and blank lines.
+no circuit, both kinds of change, and lists with comments, blank lines and declarations.

@@ -22,6 +22,7 @@ pub type Error = empty | on_line(line: Size, mistake: Mistake) | undeclared(line
 // Flights are numbered in the order in which they're first named.
 pub fn parse(input: [u8]) -> Network {
   claim if succeeds { result.is_valid(added_aircraft: 0) }
+  claim if succeeds { Reader.finish returned result }
 
   var reader = Reader {}
   without_mark = input.strip_prefix("\u{feff}") else input
@@ -46,11 +47,19 @@ type Reader {
 spec fn Reader.is_valid(self, lines_read: Int) -> Bool {
   every _, flight in @flights_by_key { flight < @flights.size }
     and names_known_flights(@dependencies, @flights.size)
+    and @accounts_for_each_flight()
     and is_in_line_order(@dependencies)
     and every d in @dependencies { d.line <= lines_read }
     and @total_minutes == @dependencies.sum(d => d.minutes)
     and @total_back == @dependencies.sum(d => d.back)
     and max(@total_minutes, @total_back) <= max_total
+}
+
+// Each declared flight is known, and each known one comes from a declaration or a dependency.
+spec fn Reader.accounts_for_each_flight(self) -> Bool {
+  every flight in @declared { flight < @flights.size } and every flight in 0..@flights.size {
+    @declared.has(flight) or any d in @dependencies { d.from == flight or d.to == flight }
+  }
 }
 
 fn Reader.add_line(edit self, line: Size, bytes: [u8]) {
@@ -86,17 +95,47 @@ fn Reader.declare(edit self, names: [Str]) {
 
 // A name can only be found undeclared once every line is read, since a declaration may come last.
 fn Reader.finish(take self) -> Network {
+  proved require @accounts_for_each_flight(), is_in_line_order(@dependencies)
+
+  spec reader = old self
+  claim succeeds
+    == (not reader.dependencies.is_empty()
+      and (reader.declared.is_empty()
+        or every d in reader.dependencies { reader.declares_ends_of(d) }))
+  claim if fails :undeclared(line, name) { reader.is_first_undeclared(line, name) }
+  claim if succeeds {
+    result.flights == reader.flights and result.dependencies == reader.dependencies
+  }
+
+  // A list that declares its flights has those, and no others.
+  claim if succeeds and not reader.declared.is_empty() {
+    every flight: Flight {
+      reader.declared.has(flight) == (flight < result.flights.size)
+    }
+  }
+
   if @dependencies.is_empty() { fail Error.empty }
-  for d in @dependencies {
-    // No earlier line names such a flight, so its first spelling is this line's.
-    if not @allows(d.from) { fail Error.undeclared(d.line, @flights[d.from]) }
-    if not @allows(d.to) { fail Error.undeclared(d.line, @flights[d.to]) }
+  if not @declared.is_empty() {
+    for d in @dependencies {
+      // No earlier line names such a flight, so its first spelling is this line's.
+      if not @declared.has(d.from) { fail Error.undeclared(d.line, @flights[d.from]) }
+      if not @declared.has(d.to) { fail Error.undeclared(d.line, @flights[d.to]) }
+    }
   }
 
   Network { flights: @flights, dependencies: @dependencies }
 }
 
-fn Reader.allows(self, flight: Flight) -> Bool { @declared.is_empty() or @declared.has(flight) }
+spec fn Reader.declares_ends_of(self, dependency: Dependency) -> Bool {
+  @declared.has(dependency.from) and @declared.has(dependency.to)
+}
+
+spec fn Reader.is_first_undeclared(self, line: Int, name: Str) -> Bool {
+  every d in @dependencies { d.line >= line or @declares_ends_of(d) } and any d in @dependencies {
+    flight = if @declared.has(d.from) { d.to } else { d.from }
+    d.line == line and not @declared.has(flight) and @flights.get(flight) == name
+  }
+}
 
 // A comment would hide the lines after such a break. Editors disagree on whether it starts a new
 // line, so counting it as one could make `--drop` take the wrong connection.
