@@ -43,9 +43,7 @@ For every list:
   day, so that BACK keeps the meaning that it has in the list.
 - Slack is measured in that timetable, so a connection off the critical circuit can have none too.
 - If several circuits tie, one is shown, starting from its first line in the list. The same goes for
-  impossible circles. Which one can depend on the order in which flights are first named, so a
-  declaration can change it. The what-if table then gains or loses only lines at which no change
-  alters the period.
+  impossible circles. Declarations don't change which critical circuit is shown.
 - All flights share one period, even those that nothing connects.
 - A network with no circuit gets a timetable that works at any period, and exits with 0.
 - A list with no dependencies is refused, even if it declares flights.

@@ -396,6 +396,18 @@ test "changes count a declaration's line, and keep its flights" with scenarios {
   })
 }
 
+test "declarations don't change which of several tied circuits is shown" with scenarios {
+  tied = "aircraft a b 60 1\naircraft b a 60 1\ncrew b c 60 1\ncrew c b 60 1\ncrew c c 60 1\n"
+  names = each("a b c", "a c b", "b a c", "b c a", "c a b", "c b a")
+  with_tool(() => {
+    plain = run_command("", input: tied).stdout
+    declared = run_command("", input: "{tied}declare {names}").stdout
+    expect plain.contains("What if")
+    expect declared.cut_text("Timetable").0 == plain.cut_text("Timetable").0
+    expect declared.cut_text("Slack:").1 == plain.cut_text("Slack:").1
+  })
+}
+
 test "the help describes the list" with scenarios {
   with_tool(() => {
     help = run_command("--help").stdout
