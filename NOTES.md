@@ -4,10 +4,13 @@
 None.
 
 ## Rules that must always hold
+Rules 2 and 3 mean the exact period, which is the report's "Shortest period" with any options. In
+rules 6 and 8, the period is the exact one, and also the shortest on the grid if there is one.
+
 1. No flight leaves before its aircraft, crew and passengers are ready, in any repetition.
-2. The period is exactly the critical circuit's minutes divided by its repetitions, and that
+2. The exact period is the critical circuit's minutes divided by its repetitions, and that
    circuit is made of dependencies that I listed.
-3. No timetable at all works at a shorter period.
+3. No timetable at all works at a period that's shorter than the exact one.
 4. I'm told that my network is impossible if, and only if, some flights wait on each other in a
    circle within one repetition, and I'm shown such a circle.
 5. A connection's slack is exactly the time that it has to spare, and is never negative.
@@ -17,13 +20,18 @@ None.
    timetable has exactly the declared flights, once each.
 8. Changing the kind of a dash in a name, or declaring all of my flights, never changes the period,
    a flight's time, a slack or a what-if figure.
+9. A timetable on a grid or at a chosen period satisfies every dependency in every repetition, and
+   no flight in it could leave earlier.
+10. No timetable on the grid has a shorter period than I'm told, and my period is called too short
+    only if no such timetable works at it.
+11. Flown day after day, the day's departures satisfy every dependency, across the night too.
 
 ## Other rules
 The owner has settled these:
 - A circle within one repetition is impossible even at 0 minutes.
 - An added aircraft is one more BACK on an aircraft line.
 - A connection of any kind may be dropped.
-- Times are exact, and may have fractions of a minute.
+- The exact period and its timetable may have fractions of a minute.
 - The limit of 10^18 is on the list as it's written. So an aircraft that takes the BACK column past
   it gets an exact answer, though the same edit by hand is refused: the one exception to rule 6.
 - A real critical circuit has some hundreds of legs at most, so today's search will do.
@@ -36,6 +44,20 @@ For declarations:
   The message gives the line, and the whole name as that line spells it.
 - A declaration has a line number, but it's no connection, so `--drop` and `--add-aircraft` refuse it.
 
+For `--grid`, `--period` and `--day`:
+- A mistake in these options is reported before the list is read, so even if the network is
+  impossible. Only `--day` with no `--period` for a network with no circuit is found later, once
+  `--add-aircraft` and `--drop` have been applied.
+- The limit of 10^18 is on MINUTES as listed. Rounding may take a total or a period past it.
+- With `--grid` alone, a network with no circuit gets the earliest grid timetable at a period of 0,
+  and its slack is measured there. That's the sense in which rule 9 holds for it.
+- The "As listed" line says "on the grid" only if it gives a period. `--period` doesn't change it.
+- The grid's circuit is shown even if it's the exact period's too, or its ratio is below G.
+- A departure's number, for BACK, runs on through the night: a day's first repetition follows the
+  last one of the day before.
+- A period of more than 24 hours fits no repetition in a day.
+- A report whose day has no repetition still has its what-if table.
+
 For every list:
 - A flight is printed as the list first spells it, and flights that leave together come in the order
   in which the list first names them. A declaration counts for both.
@@ -43,9 +65,10 @@ For every list:
   day, so that BACK keeps the meaning that it has in the list.
 - Slack is measured in that timetable, so a connection off the critical circuit can have none too.
 - If several circuits tie, one is shown, starting from its first line in the list. The same goes for
-  impossible circles. Declarations don't change which critical circuit is shown.
+  impossible circles, and on a grid. Declarations don't change which critical circuit is shown.
 - All flights share one period, even those that nothing connects.
-- A network with no circuit gets a timetable that works at any period, and exits with 0.
+- Without `--period`, a network with no circuit gets a timetable that works at any period, and exits
+  with 0.
 - A list with no dependencies is refused, even if it declares flights.
 - Only a list's first mistake is reported, but an undeclared name comes after any other mistake,
   wherever that is. Within a line, an undeclared FROM comes before an undeclared TO.
