@@ -13,7 +13,7 @@ import ./agenda { Agenda }
 import ./circuits {
   has_each_flight_once, has_no_circuit, is_chain, is_circuit_at, place_in, steps_at,
 }
-import ./network { Dependency, Flight, max_total, names_known_flights }
+import ./network { Count, Dependency, Flight, max_total, names_known_flights }
 import ./optimality { Rival, is_earliest }
 import ./ratio { Ratio }
 import ./timetable { Timetable }
@@ -70,21 +70,29 @@ pub spec fn has_ratio(steps: [Dependency], period: Ratio) -> Bool {
 
 const no_period = Ratio { minutes: 0, repetitions: 1 }
 
-pub fn propose(dependencies: [Dependency], order: [Flight]) -> Proposal {
+// If a period is wanted, the search stops there, unless a circuit stops it at a longer one.
+pub fn propose(dependencies: [Dependency], order: [Flight], wanted: Count? = none) -> Proposal {
   proved require totals_fit(dependencies), is_waiting_order(dependencies, order)
 
   claim never panics
   claim terminates
   claim result.departures.size == order.size
   claim result.has_right_timetable(dependencies)
-  claim result.has_right_circuit(dependencies)
+  claim if wanted is none or result.circuit is not none { result.has_right_circuit(dependencies) }
+  claim if wanted is some(minutes) {
+    whole = Ratio { minutes, repetitions: 1 }
+    if result.circuit is none { result.period == whole } else { result.period.exceeds(whole) }
+  }
 
+  last_period = Ratio { minutes: wanted else 0, repetitions: 1 }
   var search = Search(dependencies, order)
   spec var reached = starting_period()
   while search.agenda.first() is some(next) {
     invariant search.is_consistent() and search.works_at(reached)
+    invariant not last_period.exceeds(reached)
     decreases room_left(search.chains)
 
+    if wanted is not none and not next.period.exceeds(last_period) { break }
     tight = dependencies[next.position]
     prove search.is_current_at(next.position) and is_met(search.chains, tight, reached)
     proof works_down_to(search, reached, next.period)
@@ -102,9 +110,9 @@ pub fn propose(dependencies: [Dependency], order: [Flight]) -> Proposal {
     proof works_after_holding(before, search, held, tight, reached)
   }
 
-  proof works_down_to(search, reached, no_period)
-  proof an_empty_agenda_means_no_circuit(search, order)
-  search.proposal(no_period, none)
+  proof works_down_to(search, reached, last_period)
+  proof if wanted is none { an_empty_agenda_means_no_circuit(search, order) }
+  search.proposal(last_period, none)
 }
 
 // The totals along the chain of dependencies that holds up a flight. At a period p, that flight

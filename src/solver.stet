@@ -1,7 +1,7 @@
 // Solves a network. The search proposes an answer, and it's only returned once it has been checked.
 import graph
 import ./circuits { has_no_circuit, is_circuit, positions_around }
-import ./network { Dependency, Network, links, max_added, names_known_flights }
+import ./network { Count, Dependency, Network, links, max_added, names_known_flights }
 import ./optimality { is_earliest }
 import ./search
 import ./timetable { Timetable }
@@ -56,11 +56,30 @@ pub fn solve(network: Network) -> Outcome {
     if is_deadlock(network.dependencies, circle) { result is :impossible(_) }
   }
 
-  immediate = network.dependencies.filter(dependency => dependency.back == 0)
-  match circuits.sort(network.flights.size, immediate) {
+  match waiting_order(network) {
     :circular(circle) => :impossible(circle)
     :sorted(order) => :workable(checked(network, search.propose(network.dependencies, order)))
   }
+}
+
+// The earliest timetable that repeats every `period` minutes, or none if that's too short.
+pub fn timetable_at(network: Network, period: Count) -> Timetable? {
+  proved require network.is_valid(max_added), has_no_deadlock(network.dependencies)
+
+  :sorted(order) = waiting_order(network) else panic("the network is impossible")
+  proposal = search.propose(network.dependencies, order, wanted: period)
+  if proposal.circuit is not none { return none }
+
+  timetable = Timetable { ticks_per_minute: 1, period, departures: proposal.departures }
+  if not timetable.satisfies_all(network.dependencies) { panic("a dependency isn't met") }
+  timetable
+}
+
+fn waiting_order(network: Network) -> circuits.Order {
+  proved require names_known_flights(network.dependencies, network.flights.size)
+
+  immediate = network.dependencies.filter(dependency => dependency.back == 0)
+  circuits.sort(network.flights.size, immediate)
 }
 
 // These checks are proved to pass. They stay because they cost little beside the search.

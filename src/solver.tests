@@ -1,6 +1,6 @@
 import ./listing { parse }
 import ./model
-import ./samples { Links, lines_of, network_of }
+import ./samples { Links, lines_of, network_of, workable_network_of }
 
 fn solution_of(list: Str) -> Solution {
   :workable(solution) = solve(parse(list)) else panic("it's impossible")
@@ -36,4 +36,23 @@ test "nothing limits a network with no circuit" {
 test "a circuit that takes no time is still the critical one" {
   solution = solution_of("crew a b 0 0\ncrew b a 0 3")
   expect solution.timetable.period == 0 and solution.critical is some([_, _])
+}
+
+test "at any period, the timetable is the model's, unless a circuit doesn't fit" (sample: Links) {
+  network = workable_network_of(sample)
+  (minutes, repetitions) = model.greatest_ratio(network) else (0, 1)
+  for period in 0..minutes + 15 {
+    found = timetable_at(network, period)
+    if period * repetitions < minutes {
+      expect found is none
+    } else {
+      departures = model.earliest_departures(network, period, 1).map(time => i128(time))
+      expect found == Timetable { ticks_per_minute: 1, period, departures }
+    }
+  }
+}
+
+test "a period is too short by the least fraction of a minute" {
+  network = parse("crew a a 1000000000000000000 999999999999999999")
+  expect timetable_at(network, 1) is none and timetable_at(network, 2) is not none
 }

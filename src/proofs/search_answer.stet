@@ -19,7 +19,7 @@ spec fn Search.works_at(self, period: Ratio) -> Bool {
 }
 
 // So long that no repetition waits for an earlier one.
-spec fn starting_period() -> Ratio { Ratio { minutes: 2 * max_chain, repetitions: 1 } }
+spec fn starting_period() -> Ratio { Ratio { minutes: Int.max_value(), repetitions: 1 } }
 
 proof fn works_at_the_start(search: Search) {
   require search.chains_fit(), every chain in search.chains { chain.back == 0 }
