@@ -4,6 +4,7 @@ import io
 import system
 import ./changes { Change }
 import ./listing
+import ./plans { ChosenPeriod, Request }
 import ./report
 import ./solver
 
@@ -19,11 +20,15 @@ data Options {
   file: cli.FileOrDash?,
   add_aircraft: List<Size>,  // add an aircraft at the connection on this line of the list
   drop: List<Size>,          // leave out the connection on this line of the list
+  period: ChosenPeriod?,     // repeat every P minutes, or exit with 4 if that's too short
   no_what_if: Bool,          // skip the table of single changes, which is the slow part
 }
 
 Options is cli.Cli {
-  file as "FILE", add_aircraft as "--add-aircraft LINE", drop as "--drop LINE"
+  file as "FILE",
+  add_aircraft as "--add-aircraft LINE",
+  drop as "--drop LINE",
+  period as "--period P"
 }
 
 fn Options.requested_changes(self) -> List<Change> {
@@ -34,6 +39,7 @@ fn Options.requested_changes(self) -> List<Change> {
 const exit_impossible: u8 = 1
 const exit_bad_input: u8 = 2
 const exit_output_lost: u8 = 3
+const exit_falls_short: u8 = 4
 
 fn main() -> u8 {
   // The report is about the list that was read, after the changes that were asked for.
@@ -51,14 +57,17 @@ fn main() -> u8 {
     return complain(exit_bad_input, describe_refusal(e))
   }
 
-  outcome = solver.solve(network)
+  answer = plans.answer(network, Request { period: options.period })
   preface = if requested.is_empty() { "" } else { report.preface(solver.solve(listed), requested) }
-  output = preface + report.answer(network, outcome, with_effects: not options.no_what_if)
+  output = preface + report.answer(network, answer, with_effects: not options.no_what_if)
   io.with_stdout(print => print(output)) catch e {
     return complain(exit_output_lost, "the output is incomplete: {e}")
   }
 
-  if outcome is :impossible(_) { exit_impossible } else { 0 }
+  match answer {
+    :impossible(_) => exit_impossible
+    :workable(plan) => if plan.falls_short() { exit_falls_short } else { 0 }
+  }
 }
 
 fn read_input(file: cli.FileOrDash?) -> List<u8> {

@@ -408,6 +408,84 @@ test "declarations don't change which of several tied circuits is shown" with sc
   })
 }
 
+test "a chosen period sets the timetable and the slack, and nothing else" with scenarios {
+  chosen = """
+    Chosen period: 180 minutes (3:00)
+
+    Timetable: each flight leaves at this time, and again every period
+    Flight   Minute  Time
+    DEL-BOM    0     0:00
+    BOM-GOI   10     0:10
+    BOM-DEL  170     2:50
+
+    Slack: the minutes that each connection has to spare
+    Line  Kind        From     To       Minutes  Back  Slack
+       1  aircraft    DEL-BOM  BOM-DEL      170     0    0
+       2  aircraft    BOM-DEL  DEL-BOM      175     2   15
+       3  crew        DEL-BOM  BOM-DEL      160     0   10
+       4  crew        BOM-DEL  DEL-BOM      200     3  170
+       5  passengers  DEL-BOM  BOM-GOI      190     1    0
+    """
+  with_tool(() => {
+    expect run_command("shuttle --period 180") == CommandResult { stdout: shuttle_around(chosen) }
+  })
+}
+
+// The shuttle's report, with these lines in place of its timetable and slack.
+fn shuttle_around(middle: Str) -> Text {
+  what_if = shuttle_report.cut_text("What if").1 else panic("there's no what-if table")
+  "{shuttle_report.cut_text("Timetable").0}{middle}\n\nWhat if{what_if}"
+}
+
+test "a period that's too short exits with 4, and still has the what-if table" with scenarios {
+  stdout = shuttle_around("Chosen period: 172 minutes (2:52) is too short.")
+  with_tool(() => {
+    expect run_command("shuttle --period 172") == CommandResult { exit_code: 4, stdout }
+    expect run_command("shuttle --period 172 --no-what-if")
+      == CommandResult { exit_code: 4, stdout: stdout.cut_text("\nWhat if").0 }
+    expect run_command("shuttle --period 173").exit_code == 0
+    expect run_command("shuttle --period 172 --add-aircraft 2").exit_code == 0
+    expect run_command("--period 60", input: "crew a a 120 2").exit_code == 0
+  })
+}
+
+test "with a chosen period, a network with no circuit has one opening line" with scenarios {
+  opening = "No circuit limits the period.\n\nChosen period: 1 minute (0:01)\n\nTimetable"
+  with_tool(() => {
+    finished = run_command("--period 1", input: "crew a b 90 1")
+    expect finished.exit_code == 0 and finished.stdout.starts_with(opening)
+    expect finished.stdout.contains("b       89      1:29")
+  })
+}
+
+test "the longest period can reach the furthest back" with scenarios {
+  huge = 1_000_000_000_000_000_000
+  with_tool(() => {
+    expect run_command("--period {huge}", input: "crew a b 0 {huge}").stdout
+      .ends_with("  {i128(huge) * huge}\n")
+  })
+}
+
+test "an impossible network is reported the same way with any options" with scenarios {
+  options = each("--period 1", "--period 60")
+  input = "crew a a 1 0\ncrew b b 1 0"
+  with_tool(() => {
+    expect run_command(options, input: input) == run_command("", input: input)
+    expect run_command("{options} --drop 1", input: input) == run_command("--drop 1", input: input)
+  })
+}
+
+fn expect_refused(options: Str, naming: Str) {
+  finished = run_command("shuttle {options}")
+  expect finished.exit_code == 2 and finished.stdout == ""
+  expect finished.stderr.lines()[0].contains(naming)
+}
+
+test "a bad period is refused by name" with scenarios {
+  value = each("", "0", "-5", "172.5", "3h", "1000000000000000001", "99999999999999999999")
+  with_tool(() => expect_refused("--period {value}", naming: "--period"))
+}
+
 test "the help describes the list" with scenarios {
   with_tool(() => {
     help = run_command("--help").stdout

@@ -2,22 +2,24 @@
 import unicode { Align, format_table }
 import ./changes { Change, Effect, effects }
 import ./network { Dependency, Network, max_added }
+import ./plans { Answer, Plan }
+import ./ratio { Ratio }
 import ./solver { Outcome, Solution, has_no_deadlock }
 import ./times { as_hours, as_minutes, lined_up }
 import ./timetable { Timetable }
 
-pub fn answer(network: Network, outcome: Outcome, with_effects: Bool) -> Text {
+pub fn answer(network: Network, found: Answer, with_effects: Bool) -> Text {
   proved require network.is_valid(max_added)
-  proved require match outcome {
+  proved require match found {
     :impossible(circle) => solver.is_deadlock(network.dependencies, circle)
-    :workable(solution) => solution.solves(network.dependencies)
-      and solution.is_earliest_for(network)
+    :workable(plan) => plan.exact.solves(network.dependencies)
+      and plan.exact.is_earliest_for(network)
       and has_no_deadlock(network.dependencies)
   }
 
-  match outcome {
+  match found {
     :impossible(circle) => impossible(network, circle)
-    :workable(solution) => workable(network, solution, with_effects)
+    :workable(plan) => workable(network, plan, with_effects)
   }
 }
 
@@ -26,7 +28,7 @@ pub fn preface(as_listed: Outcome, requested: [Change]) -> Text {
   summary = match as_listed {
     :impossible(_) => "the network is impossible"
     :workable(solution) if solution.critical is none => "no circuit limits the period"
-    :workable(solution) => "the shortest period is {period_in_words(solution.timetable)}"
+    :workable(solution) => "the shortest period is {in_words(solution.timetable.ratio())}"
   }
 
   lines = requested.map(change => match change.action {
@@ -43,38 +45,46 @@ fn impossible(network: Network, circle: [Dependency]) -> Text {
     + "One of these connections has to be dropped, or has to reach back a repetition.\n"
 }
 
-fn workable(network: Network, solution: Solution, with_effects: Bool) -> Text {
+fn workable(network: Network, plan: Plan, with_effects: Bool) -> Text {
   proved require network.is_valid(max_added), has_no_deadlock(network.dependencies)
-  proved require solution.solves(network.dependencies)
+  proved require plan.exact.solves(network.dependencies)
 
-  var sections: List<Text> = [
-    period_section(network, solution),
-    timetable_section(network, solution.timetable),
-    slack_section(network, solution.timetable),
-  ]
-  if with_effects and solution.critical is some(circuit) {
+  var sections: List<Text> = [period_section(network, plan)]
+  if plan.request.period is some(minutes) {
+    verdict = if plan.timetable is none { " is too short." } else { "" }
+    sections.push("Chosen period: {in_words(Ratio { minutes, repetitions: 1 })}{verdict}\n")
+  }
+
+  if plan.timetable is some(timetable) {
+    sections.push(timetable_section(network, timetable))
+    sections.push(slack_section(network, timetable))
+  }
+
+  if with_effects and plan.exact.critical is some(circuit) {
     sections.push(effects_section(network, circuit))
   }
 
   sections.join("\n")
 }
 
-fn period_section(network: Network, solution: Solution) -> Text {
-  circuit = solution.critical
-    else return "No circuit limits the period, so the timetable works at any period.\n"
+fn period_section(network: Network, plan: Plan) -> Text {
+  circuit = plan.exact.critical else {
+    if plan.request.period is not none { return "No circuit limits the period.\n" }
+    return "No circuit limits the period, so the timetable works at any period.\n"
       + "The slack shown is the least that each connection can have.\n"
+  }
 
   minutes = circuit.sum(step => step.minutes).with_noun("minute", "minutes")
   repetitions = circuit.sum(step => step.back).with_noun("repetition", "repetitions")
-  "Shortest period: {period_in_words(solution.timetable)}\n\n"
+  "Shortest period: {in_words(plan.exact.timetable.ratio())}\n\n"
     + "Critical circuit: {minutes} over {repetitions}\n"
     + dependency_table(network, circuit, [])
 }
 
-fn period_in_words(timetable: Timetable) -> Text {
-  Timetable { period, ticks_per_minute, .. } = timetable
-  unit = if period == ticks_per_minute { "minute" } else { "minutes" }
-  "{as_minutes(period, ticks_per_minute)} {unit} ({as_hours(period, ticks_per_minute)})"
+fn in_words(period: Ratio) -> Text {
+  Ratio { minutes, repetitions } = period
+  unit = if minutes == repetitions { "minute" } else { "minutes" }
+  "{as_minutes(minutes, repetitions)} {unit} ({as_hours(minutes, repetitions)})"
 }
 
 fn timetable_section(network: Network, timetable: Timetable) -> Text {
