@@ -3,10 +3,10 @@ import cli
 import io
 import system
 import ./changes { Change }
+import ./grids { Grid }
 import ./listing
 import ./plans { ChosenPeriod, Request }
 import ./report
-import ./solver
 
 // Finds the shortest period at which a network of flights can repeat.
 //
@@ -20,6 +20,7 @@ data Options {
   file: cli.FileOrDash?,
   add_aircraft: List<Size>,  // add an aircraft at the connection on this line of the list
   drop: List<Size>,          // leave out the connection on this line of the list
+  grid: Grid?,               // make each departure and the period a multiple of G minutes
   period: ChosenPeriod?,     // repeat every P minutes, or exit with 4 if that's too short
   no_what_if: Bool,          // skip the table of single changes, which is the slow part
 }
@@ -28,6 +29,7 @@ Options is cli.Cli {
   file as "FILE",
   add_aircraft as "--add-aircraft LINE",
   drop as "--drop LINE",
+  grid as "--grid G",
   period as "--period P"
 }
 
@@ -50,6 +52,10 @@ fn main() -> u8 {
   claim before report.answer(shown, _, _) { changes.apply_all returned shown }
 
   options = cli.read<Options>("timetable") catch e { return cli.report(e) }
+  request = Request(options.grid, options.period) catch e {
+    return complain(exit_bad_input, e.message)
+  }
+
   input = read_input(options.file) catch e { return complain(exit_bad_input, "{e}") }
   listed = listing.parse(input) catch e { return complain(exit_bad_input, describe_mistake(e)) }
   requested = options.requested_changes()
@@ -57,8 +63,13 @@ fn main() -> u8 {
     return complain(exit_bad_input, describe_refusal(e))
   }
 
-  answer = plans.answer(network, Request { period: options.period })
-  preface = if requested.is_empty() { "" } else { report.preface(solver.solve(listed), requested) }
+  answer = plans.answer(network, request)
+  preface = if requested.is_empty() {
+    ""
+  } else {
+    report.preface(plans.answer(listed, request.for_comparison()), requested)
+  }
+
   output = preface + report.answer(network, answer, with_effects: not options.no_what_if)
   io.with_stdout(print => print(output)) catch e {
     return complain(exit_output_lost, "the output is incomplete: {e}")

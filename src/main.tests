@@ -467,7 +467,7 @@ test "the longest period can reach the furthest back" with scenarios {
 }
 
 test "an impossible network is reported the same way with any options" with scenarios {
-  options = each("--period 1", "--period 60")
+  options = each("--period 1", "--grid 5", "--grid 5 --period 60")
   input = "crew a a 1 0\ncrew b b 1 0"
   with_tool(() => {
     expect run_command(options, input: input) == run_command("", input: input)
@@ -484,6 +484,152 @@ fn expect_refused(options: Str, naming: Str) {
 test "a bad period is refused by name" with scenarios {
   value = each("", "0", "-5", "172.5", "3h", "1000000000000000001", "99999999999999999999")
   with_tool(() => expect_refused("--period {value}", naming: "--period"))
+}
+
+const two_rotations = """
+  aircraft BOM-GOI GOI-BLR 101 0
+  aircraft GOI-BLR BLR-BOM 101 0
+  aircraft BLR-BOM BOM-GOI 131 2
+  aircraft DEL-BOM BOM-DEL 170 0
+  aircraft BOM-DEL DEL-BOM 170 2
+  passengers DEL-BOM BOM-GOI 182 1
+  """
+
+test "another circuit can be the critical one on a grid" with scenarios {
+  stdout = """
+    Shortest period: 170 minutes (2:50)
+
+    Critical circuit: 340 minutes over 2 repetitions
+    Line  Kind      From     To       Minutes  Back
+       4  aircraft  DEL-BOM  BOM-DEL      170     0
+       5  aircraft  BOM-DEL  DEL-BOM      170     2
+
+    Shortest period on a 5-minute grid: 175 minutes (2:55)
+
+    Critical circuit on the grid: 345 minutes over 2 repetitions
+    Line  Kind      From     To       Minutes  Back  Rounded
+       1  aircraft  BOM-GOI  GOI-BLR      101     0  105
+       2  aircraft  GOI-BLR  BLR-BOM      101     0  105
+       3  aircraft  BLR-BOM  BOM-GOI      131     2  135
+
+    Timetable: each flight leaves at this time, and again every period
+    Flight   Minute  Time
+    DEL-BOM    0     0:00
+    BOM-GOI   10     0:10
+    GOI-BLR  115     1:55
+    BOM-DEL  170     2:50
+    BLR-BOM  220     3:40
+
+    Slack: the minutes that each connection has to spare
+    Line  Kind        From     To       Minutes  Back  Slack
+       1  aircraft    BOM-GOI  GOI-BLR      101     0   4
+       2  aircraft    GOI-BLR  BLR-BOM      101     0   4
+       3  aircraft    BLR-BOM  BOM-GOI      131     2   9
+       4  aircraft    DEL-BOM  BOM-DEL      170     0   0
+       5  aircraft    BOM-DEL  DEL-BOM      170     2  10
+       6  passengers  DEL-BOM  BOM-GOI      182     1   3
+
+    What if: the shortest period on the grid, in minutes, after one change
+    Line  Kind      From     To       Minutes  Back  Add aircraft  Drop
+       1  aircraft  BOM-GOI  GOI-BLR      101     0  170           170
+       2  aircraft  GOI-BLR  BLR-BOM      101     0  170           170
+       3  aircraft  BLR-BOM  BOM-GOI      131     2  170           170
+    A change to any other line leaves the period as it is.
+
+    """
+  with_tool(() => {
+    expect run_command("--grid 5", input: two_rotations) == CommandResult { stdout }
+  })
+}
+
+test "the exact period can be too short on a grid" with scenarios {
+  stdout = """
+    Shortest period: 170 minutes (2:50)
+
+    Critical circuit: 340 minutes over 2 repetitions
+    Line  Kind      From     To       Minutes  Back
+       4  aircraft  DEL-BOM  BOM-DEL      170     0
+       5  aircraft  BOM-DEL  DEL-BOM      170     2
+
+    Shortest period on a 5-minute grid: 175 minutes (2:55)
+
+    Critical circuit on the grid: 345 minutes over 2 repetitions
+    Line  Kind      From     To       Minutes  Back  Rounded
+       1  aircraft  BOM-GOI  GOI-BLR      101     0  105
+       2  aircraft  GOI-BLR  BLR-BOM      101     0  105
+       3  aircraft  BLR-BOM  BOM-GOI      131     2  135
+
+    Chosen period: 170 minutes (2:50) is too short.
+
+    What if: the shortest period on the grid, in minutes, after one change
+    Line  Kind      From     To       Minutes  Back  Add aircraft  Drop
+       1  aircraft  BOM-GOI  GOI-BLR      101     0  170           170
+       2  aircraft  GOI-BLR  BLR-BOM      101     0  170           170
+       3  aircraft  BLR-BOM  BOM-GOI      131     2  170           170
+    A change to any other line leaves the period as it is.
+
+    """
+  with_tool(() => {
+    expect run_command("--grid 5 --period 170", input: two_rotations)
+      == CommandResult { exit_code: 4, stdout }
+  })
+}
+
+test "a network with no circuit gets a grid timetable for any period" with scenarios {
+  input = """
+    aircraft AI101 AI102 171 0
+    aircraft AI102 AI101 175 2
+    passengers AI102 AI103 42 1
+    """
+  stdout = """
+    As listed, the shortest period on the grid is 180 minutes (3:00). In this report:
+    - line 2 is dropped
+
+    No circuit limits the period, so the timetable works at any period.
+    The slack shown is the least that each connection can have.
+
+    Timetable: each flight leaves at this time, and again every period
+    Flight  Minute  Time
+    AI101     0     0:00
+    AI102   180     3:00
+    AI103   230     3:50
+
+    Slack: the minutes that each connection has to spare
+    Line  Kind        From   To     Minutes  Back  Slack
+       1  aircraft    AI101  AI102      171     0  9
+       3  passengers  AI102  AI103       42     1  8
+
+    """
+  with_tool(() => {
+    expect run_command("--grid 10 --drop 2", input: input) == CommandResult { stdout }
+  })
+}
+
+test "a period on a grid is never below the grid, and may pass 10^18" with scenarios {
+  with_tool(() => {
+    expect run_command("--grid 15", input: "crew a a 0 1").stdout
+      .contains("on a 15-minute grid: 15 minutes (0:15)\n\nCritical circuit on the grid: 0 minutes")
+    expect run_command("--grid 1440", input: "crew a a 1000000000000000000 1").stdout
+      .contains("on a 1440-minute grid: 1000000000000000800 minutes")
+  })
+}
+
+test "as listed, a network with no period says nothing of the grid" with scenarios {
+  with_tool(() => {
+    expect run_command("--grid 5 --drop 1", input: "crew a b 1 0").stdout
+      .starts_with("As listed, no circuit limits the period. In")
+    expect run_command("--grid 5 --add-aircraft 1", input: "aircraft a a 1 0").stdout
+      .starts_with("As listed, the network is impossible. In")
+  })
+}
+
+test "a bad grid is refused by name, and so is a period that's off it" with scenarios {
+  value = each("", "0", "-5", "2.5", "5m", "1441")
+  with_tool(() => {
+    expect_refused("--grid {value}", naming: "--grid")
+    expect run_command("shuttle --grid 15 --period 200")
+      == refusal("--period must be a multiple of --grid")
+  })
 }
 
 test "the help describes the list" with scenarios {

@@ -1,4 +1,5 @@
-// A slow model, written from the words of SPEC.md. It calls none of the program's code.
+// A slow model, written from the words of SPEC.md and README.md. It calls none of the program's
+// code.
 import ./network { Dependency, Network }
 
 // Every circuit that visits no flight twice, once from each of its steps.
@@ -43,4 +44,26 @@ pub fn earliest_departures(network: Network, minutes: Int, repetitions: Int) -> 
 
     if times == before { return times }
   }
+}
+
+// Starts every flight at 0, and delays flights by a step of the grid until none leaves too soon.
+// Nothing is rounded. It's none if flights keep delaying each other.
+pub fn earliest_on_grid(network: Network, grid: Int, period: Int) -> List<Int>? {
+  latest = network.dependencies.sum(d => d.minutes + grid)
+  var times = List.filled(network.flights.size, 0)
+  loop {
+    late = network.dependencies.first_where(
+      d => times[d.to] < times[d.from] - d.back * period + d.minutes
+    ) else return times
+    times[late.to] += grid
+    if times[late.to] > latest { return none }
+  }
+}
+
+// Tries each period in turn. A network with no circuit has no shortest one.
+pub fn shortest_on_grid(network: Network, grid: Int) -> Int? {
+  if all_circuits(network).is_empty() { return none }
+  var period = grid
+  while earliest_on_grid(network, grid, period) is none { period += grid }
+  period
 }

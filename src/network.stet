@@ -8,6 +8,8 @@ pub const max_total = 1_000_000_000_000_000_000
 // No list of changes is longer than this, so no more aircraft can be added.
 pub const max_added = 1 << 56
 
+pub const max_grid = 1440
+
 pub type Count = Int where it >= 0
 
 // A flight's position in `Network.flights`.

@@ -1,11 +1,28 @@
 // Works out all that a planner asked for, before it's put into words.
+import ./grids { Grid, Limit }
 import ./network { Dependency, Network, max_added, max_total }
-import ./solver { Solution }
+import ./solver { Solution, has_no_deadlock }
 import ./timetable { Timetable }
 
 pub type ChosenPeriod = Int where 1 <= it <= max_total
 
-pub data Request { period: ChosenPeriod? = none }
+pub table Mistake | message: Str {
+  period_off_grid | "--period must be a multiple of --grid"
+}
+
+pub type Request { pub readonly grid: Grid?, pub readonly period: ChosenPeriod? }
+  claim if @grid is some(grid) and @period is some(period) { period % grid == 0 }
+
+pub fn Request.new(grid: Grid?, period: ChosenPeriod?) -> Request {
+  if grid is some(step) and period is some(minutes) and minutes % step != 0 {
+    fail Mistake.period_off_grid
+  }
+
+  Request { grid, period }
+}
+
+// Only asks for the shortest period, on the same grid.
+pub fn Request.for_comparison(self) -> Request { Request { grid: @grid, period: none } }
 
 pub type Answer =
   | impossible(List<Dependency>)  // These wait on each other within one repetition.
@@ -14,6 +31,7 @@ pub type Answer =
 pub data Plan {
   request: Request,
   exact: Solution,
+  on_grid: Limit?,        // There's none without a grid, or without a circuit.
   timetable: Timetable?,  // The one to print. There's none if the chosen period is too short.
 }
 
@@ -27,8 +45,19 @@ pub fn answer(network: Network, request: Request) -> Answer {
 }
 
 fn plan(network: Network, take exact: Solution, request: Request) -> Plan {
-  period = request.period else return Plan { request, exact, timetable: exact.timetable }
-  Plan { request, exact, timetable: solver.timetable_at(network, period) }
+  proved require network.is_valid(max_added), has_no_deadlock(network.dependencies)
+
+  on_grid = if request.grid is some(grid) { grids.limit(network, grid) } else { none }
+  timetable = if request.grid is some(grid) {
+    // With no circuit, the timetable for a period of 0 works at any period.
+    grids.timetable_at(network, grid, request.period else on_grid?.period else 0)
+  } else if request.period is some(period) {
+    solver.timetable_at(network, period)
+  } else {
+    exact.timetable
+  }
+
+  Plan { request, exact, on_grid, timetable }
 }
 
 // The network works, but not as the planner asked.

@@ -1,10 +1,11 @@
 // Words an answer for the planner. Each section ends with a line break.
 import unicode { Align, format_table }
-import ./changes { Change, Effect, effects }
-import ./network { Dependency, Network, max_added }
+import ./changes { Action, Change, Effect }
+import ./grids { Grid, Limit }
+import ./network { Count, Dependency, Network, max_added }
 import ./plans { Answer, Plan }
 import ./ratio { Ratio }
-import ./solver { Outcome, Solution, has_no_deadlock }
+import ./solver { has_no_deadlock }
 import ./times { as_hours, as_minutes, lined_up }
 import ./timetable { Timetable }
 
@@ -24,11 +25,13 @@ pub fn answer(network: Network, found: Answer, with_effects: Bool) -> Text {
 }
 
 // Goes above the answer for a changed network, so that the two can be compared.
-pub fn preface(as_listed: Outcome, requested: [Change]) -> Text {
+pub fn preface(as_listed: Answer, requested: [Change]) -> Text {
   summary = match as_listed {
     :impossible(_) => "the network is impossible"
-    :workable(solution) if solution.critical is none => "no circuit limits the period"
-    :workable(solution) => "the shortest period is {in_words(solution.timetable.ratio())}"
+    :workable(plan) if plan.exact.critical is none => "no circuit limits the period"
+    :workable(plan) if plan.on_grid is some(limit) =>
+      "the shortest period on the grid is {whole_in_words(limit.period)}"
+    :workable(plan) => "the shortest period is {in_words(plan.exact.timetable.ratio())}"
   }
 
   lines = requested.map(change => match change.action {
@@ -50,9 +53,10 @@ fn workable(network: Network, plan: Plan, with_effects: Bool) -> Text {
   proved require plan.exact.solves(network.dependencies)
 
   var sections: List<Text> = [period_section(network, plan)]
+  if plan.on_grid is some(limit) { sections.push(grid_section(network, limit)) }
   if plan.request.period is some(minutes) {
     verdict = if plan.timetable is none { " is too short." } else { "" }
-    sections.push("Chosen period: {in_words(Ratio { minutes, repetitions: 1 })}{verdict}\n")
+    sections.push("Chosen period: {whole_in_words(minutes)}{verdict}\n")
   }
 
   if plan.timetable is some(timetable) {
@@ -60,8 +64,8 @@ fn workable(network: Network, plan: Plan, with_effects: Bool) -> Text {
     sections.push(slack_section(network, timetable))
   }
 
-  if with_effects and plan.exact.critical is some(circuit) {
-    sections.push(effects_section(network, circuit))
+  if with_effects and (plan.on_grid?.critical else plan.exact.critical) is some(circuit) {
+    sections.push(effects_section(network, plan.request.grid, circuit))
   }
 
   sections.join("\n")
@@ -74,12 +78,26 @@ fn period_section(network: Network, plan: Plan) -> Text {
       + "The slack shown is the least that each connection can have.\n"
   }
 
-  minutes = circuit.sum(step => step.minutes).with_noun("minute", "minutes")
-  repetitions = circuit.sum(step => step.back).with_noun("repetition", "repetitions")
   "Shortest period: {in_words(plan.exact.timetable.ratio())}\n\n"
-    + "Critical circuit: {minutes} over {repetitions}\n"
+    + "Critical circuit: {totals_in_words(circuit)}\n"
     + dependency_table(network, circuit, [])
 }
+
+fn grid_section(network: Network, limit: Limit) -> Text {
+  rounded = limit.critical.map(step => grids.rounded(step, limit.grid))
+  column = Column { title: "Rounded", cells: lined_up(rounded.map(step => "{step.minutes}")) }
+  "Shortest period on a {limit.grid}-minute grid: {whole_in_words(limit.period)}\n\n"
+    + "Critical circuit on the grid: {totals_in_words(rounded)}\n"
+    + dependency_table(network, limit.critical, [column])
+}
+
+fn totals_in_words(circuit: [Dependency]) -> Text {
+  minutes = circuit.sum(step => step.minutes).with_noun("minute", "minutes")
+  repetitions = circuit.sum(step => step.back).with_noun("repetition", "repetitions")
+  "{minutes} over {repetitions}"
+}
+
+fn whole_in_words(minutes: Count) -> Text { in_words(Ratio { minutes, repetitions: 1 }) }
 
 fn in_words(period: Ratio) -> Text {
   Ratio { minutes, repetitions } = period
@@ -105,17 +123,26 @@ fn slack_section(network: Network, timetable: Timetable) -> Text {
     + dependency_table(network, network.dependencies, [column])
 }
 
-fn effects_section(network: Network, critical: [Dependency]) -> Text {
+fn effects_section(network: Network, grid: Grid?, critical: [Dependency]) -> Text {
   proved require network.is_valid(max_added), has_no_deadlock(network.dependencies)
   proved require every d in critical { network.dependencies.has(d) }
 
   columns = [
-    effects_column("Add aircraft", effects(network, :add_aircraft, critical)),
-    effects_column("Drop", effects(network, :drop, critical)),
+    effects_column("Add aircraft", effects(network, grid, :add_aircraft, critical)),
+    effects_column("Drop", effects(network, grid, :drop, critical)),
   ]
-  "What if: the shortest period, in minutes, after one change\n"
+  on_grid = if grid is none { "" } else { " on the grid" }
+  "What if: the shortest period{on_grid}, in minutes, after one change\n"
     + dependency_table(network, critical, columns)
     + "A change to any other line leaves the period as it is.\n"
+}
+
+fn effects(network: Network, grid: Grid?, action: Action, critical: [Dependency]) -> List<Effect> {
+  proved require network.is_valid(max_added), has_no_deadlock(network.dependencies)
+  proved require every d in critical { network.dependencies.has(d) }
+
+  step = grid else return changes.effects(network, action, critical)
+  grids.effects(network, step, action, critical)
 }
 
 fn effects_column(title: Str, found: [Effect]) -> Column {

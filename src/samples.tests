@@ -7,6 +7,7 @@ import ./network { Dependency, Kind, Network }
 pub type FewFlights = Int where 0 <= it <= 4
 pub type FewMinutes = Int where 0 <= it <= 12
 pub type FewBack = Int where 0 <= it <= 3
+pub type FineGrid = Int where 1 <= it <= 15
 
 pub data Link { kind: Kind, from: FewFlights, to: FewFlights, minutes: FewMinutes, back: FewBack }
 pub type Links = List<Link> where it.size <= 12
