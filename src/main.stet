@@ -3,6 +3,7 @@ import cli
 import io
 import system
 import ./changes { Change }
+import ./days { Hours }
 import ./grids { Grid }
 import ./listing
 import ./plans { ChosenPeriod, Request }
@@ -22,6 +23,7 @@ data Options {
   drop: List<Size>,          // leave out the connection on this line of the list
   grid: Grid?,               // make each departure and the period a multiple of G minutes
   period: ChosenPeriod?,     // repeat every P minutes, or exit with 4 if that's too short
+  day: Hours?,               // list the clock times in these hours, with --grid or --period
   no_what_if: Bool,          // skip the table of single changes, which is the slow part
 }
 
@@ -30,7 +32,8 @@ Options is cli.Cli {
   add_aircraft as "--add-aircraft LINE",
   drop as "--drop LINE",
   grid as "--grid G",
-  period as "--period P"
+  period as "--period P",
+  day as "--day HH:MM-HH:MM"
 }
 
 fn Options.requested_changes(self) -> List<Change> {
@@ -52,7 +55,7 @@ fn main() -> u8 {
   claim before report.answer(shown, _, _) { changes.apply_all returned shown }
 
   options = cli.read<Options>("timetable") catch e { return cli.report(e) }
-  request = Request(options.grid, options.period) catch e {
+  request = Request(options.grid, options.period, options.day) catch e {
     return complain(exit_bad_input, e.message)
   }
 
@@ -63,13 +66,8 @@ fn main() -> u8 {
     return complain(exit_bad_input, describe_refusal(e))
   }
 
-  answer = plans.answer(network, request)
-  preface = if requested.is_empty() {
-    ""
-  } else {
-    report.preface(plans.answer(listed, request.for_comparison()), requested)
-  }
-
+  answer = plans.answer(network, request) catch e { return complain(exit_bad_input, e.message) }
+  preface = if requested.is_empty() { "" } else { report.preface(listed, request.grid, requested) }
   output = preface + report.answer(network, answer, with_effects: not options.no_what_if)
   io.with_stdout(print => print(output)) catch e {
     return complain(exit_output_lost, "the output is incomplete: {e}")

@@ -1,4 +1,5 @@
 // Works out all that a planner asked for, before it's put into words.
+import ./days { Day, Hours }
 import ./grids { Grid, Limit }
 import ./network { Dependency, Network, max_added, max_total }
 import ./solver { Solution, has_no_deadlock }
@@ -6,23 +7,33 @@ import ./timetable { Timetable }
 
 pub type ChosenPeriod = Int where 1 <= it <= max_total
 
-pub table Mistake | message: Str {
-  period_off_grid | "--period must be a multiple of --grid"
+pub table Mistake    | message: Str {
+  period_off_grid    | "--period must be a multiple of --grid"
+  day_alone          | "--day needs --grid or --period"
+  day_off_grid       | "--day must start at a multiple of --grid, in minutes from midnight"
+  day_without_period | "--day needs --period, since no circuit limits the period"
 }
 
-pub type Request { pub readonly grid: Grid?, pub readonly period: ChosenPeriod? }
+pub type Request {
+  pub readonly grid: Grid?,
+  pub readonly period: ChosenPeriod?,
+  pub readonly hours: Hours?,
+}
   claim if @grid is some(grid) and @period is some(period) { period % grid == 0 }
+  claim @hours is none or @grid is not none or @period is not none
 
-pub fn Request.new(grid: Grid?, period: ChosenPeriod?) -> Request {
+pub fn Request.new(grid: Grid?, period: ChosenPeriod?, hours: Hours?) -> Request {
   if grid is some(step) and period is some(minutes) and minutes % step != 0 {
     fail Mistake.period_off_grid
   }
 
-  Request { grid, period }
-}
+  if hours is some(Hours { start, .. }) {
+    if grid is none and period is none { fail Mistake.day_alone }
+    if grid is some(step) and start % step != 0 { fail Mistake.day_off_grid }
+  }
 
-// Only asks for the shortest period, on the same grid.
-pub fn Request.for_comparison(self) -> Request { Request { grid: @grid, period: none } }
+  Request { grid, period, hours }
+}
 
 pub type Answer =
   | impossible(List<Dependency>)  // These wait on each other within one repetition.
@@ -33,6 +44,7 @@ pub data Plan {
   exact: Solution,
   on_grid: Limit?,        // There's none without a grid, or without a circuit.
   timetable: Timetable?,  // The one to print. There's none if the chosen period is too short.
+  day: Day?,              // There's none without hours, or without a timetable.
 }
 
 pub fn answer(network: Network, request: Request) -> Answer {
@@ -57,8 +69,14 @@ fn plan(network: Network, take exact: Solution, request: Request) -> Plan {
     exact.timetable
   }
 
-  Plan { request, exact, on_grid, timetable }
+  var day: Day? = none
+  if request.hours is some(hours) and timetable is some(flown) {
+    if flown.period == 0 { fail Mistake.day_without_period }
+    day = days.fit(flown, hours)
+  }
+
+  Plan { request, exact, on_grid, timetable, day }
 }
 
 // The network works, but not as the planner asked.
-pub fn Plan.falls_short(self) -> Bool { @timetable is none }
+pub fn Plan.falls_short(self) -> Bool { @timetable is none or @day?.repetitions == 0 }

@@ -1,8 +1,9 @@
 // Words an answer for the planner. Each section ends with a line break.
 import unicode { Align, format_table }
 import ./changes { Action, Change, Effect }
+import ./days { Day, as_clock }
 import ./grids { Grid, Limit }
-import ./network { Count, Dependency, Network, max_added }
+import ./network { Count, Dependency, Flight, Network, max_added }
 import ./plans { Answer, Plan }
 import ./ratio { Ratio }
 import ./solver { has_no_deadlock }
@@ -25,13 +26,15 @@ pub fn answer(network: Network, found: Answer, with_effects: Bool) -> Text {
 }
 
 // Goes above the answer for a changed network, so that the two can be compared.
-pub fn preface(as_listed: Answer, requested: [Change]) -> Text {
-  summary = match as_listed {
+pub fn preface(listed: Network, grid: Grid?, requested: [Change]) -> Text {
+  proved require listed.is_valid(added_aircraft: 0)
+
+  summary = match solver.solve(listed) {
     :impossible(_) => "the network is impossible"
-    :workable(plan) if plan.exact.critical is none => "no circuit limits the period"
-    :workable(plan) if plan.on_grid is some(limit) =>
+    :workable(solution) if solution.critical is none => "no circuit limits the period"
+    :workable(_) if grid is some(step) and grids.limit(listed, step) is some(limit) =>
       "the shortest period on the grid is {whole_in_words(limit.period)}"
-    :workable(plan) => "the shortest period is {in_words(plan.exact.timetable.ratio())}"
+    :workable(solution) => "the shortest period is {in_words(solution.timetable.ratio())}"
   }
 
   lines = requested.map(change => match change.action {
@@ -62,6 +65,7 @@ fn workable(network: Network, plan: Plan, with_effects: Bool) -> Text {
   if plan.timetable is some(timetable) {
     sections.push(timetable_section(network, timetable))
     sections.push(slack_section(network, timetable))
+    if plan.day is some(day) { sections.push(day_section(network, timetable, day)) }
   }
 
   if with_effects and (plan.on_grid?.critical else plan.exact.critical) is some(circuit) {
@@ -107,7 +111,7 @@ fn in_words(period: Ratio) -> Text {
 
 fn timetable_section(network: Network, timetable: Timetable) -> Text {
   Timetable { departures, ticks_per_minute, .. } = timetable
-  flights = List.filled_by(departures.size, flight => flight).sorted_by(f => departures[f])
+  flights = in_order(timetable)
   minutes = lined_up(flights.map(flight => as_minutes(departures[flight], ticks_per_minute)))
   hours = lined_up(flights.map(flight => as_hours(departures[flight], ticks_per_minute)))
 
@@ -116,11 +120,27 @@ fn timetable_section(network: Network, timetable: Timetable) -> Text {
   "Timetable: each flight leaves at this time, and again every period\n" + format_table(rows, [])
 }
 
+fn in_order(timetable: Timetable) -> List<Flight> {
+  List.filled_by(timetable.departures.size, f => Flight(f)).sorted_by(f => timetable.departures[f])
+}
+
 fn slack_section(network: Network, timetable: Timetable) -> Text {
   slacks = network.dependencies.map(d => as_minutes(timetable.slack(d), timetable.ticks_per_minute))
   column = Column { title: "Slack", cells: lined_up(slacks) }
   "Slack: the minutes that each connection has to spare\n"
     + dependency_table(network, network.dependencies, [column])
+}
+
+fn day_section(network: Network, timetable: Timetable, day: Day) -> Text {
+  hours = "from {as_clock(day.hours.start)} to {as_clock(day.hours.end)}"
+  if day.repetitions == 0 { return "Day: no repetition fits {hours}.\n" }
+
+  var rows: List<List<Text>> = [["Flight", "Departures"]]
+  for flight in in_order(timetable) {
+    rows.push([network.flights[flight], day.departures(timetable, flight).map(as_clock).join(" ")])
+  }
+
+  "Day: {day.repetitions.with_noun("repetition", "repetitions")} {hours}\n" + format_table(rows, [])
 }
 
 fn effects_section(network: Network, grid: Grid?, critical: [Dependency]) -> Text {
