@@ -7,7 +7,11 @@ pub const minutes_per_day = 1440
 // Minutes from midnight.
 pub type ClockTime = Int where 0 <= it < minutes_per_day
 
-pub fn as_clock(time: ClockTime) -> Text { "{(time / 60).zero_pad(2)}:{(time % 60).zero_pad(2)}" }
+// A day can list millions of times, so each is only formatted once.
+const clock_texts: List<Text> =
+  List.filled_by(minutes_per_day, time => "{(time / 60).zero_pad(2)}:{(time % 60).zero_pad(2)}")
+
+pub fn as_clock(time: ClockTime) -> Str { clock_texts[time] }
 
 fn parse_clock(text: Str) -> ClockTime? {
   (hh, some(mm)) = text.cut(':') else return none
