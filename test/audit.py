@@ -91,12 +91,13 @@ def audit_circuit(network, table):
     return steps
 
 
-def audit_timetable(flights, network, period, report):
+def audit_timetable(flights, network, period, report, grid=None):
     table = rows(report["Timetable"])
     assert sorted(row[0] for row in table) == sorted(flights)
     departures = {flight: time_of(minutes, clock) for flight, minutes, clock in table}
     assert list(departures.values()) == sorted(departures.values())
     assert min(departures.values()) == 0
+    assert grid is None or all(time % grid == 0 for time in [period, *departures.values()])
 
     slacks = rows(report["Slack"])
     assert lines_of(network, slacks) == list(network)
@@ -104,14 +105,16 @@ def audit_timetable(flights, network, period, report):
     for (_, source, target, minutes, back), row in zip(network.values(), slacks):
         spare = departures[target] + back * period - departures[source] - minutes
         assert number(row[6]) == spare >= 0
-        if spare == 0:
+        if spare == 0 or grid and spare < grid:
             holds_up[source].append(target)
 
     # A flight can't leave earlier if connections with no slack lead to it from one at minute 0.
+    # On a grid, less than one step of slack is as good as none.
     pinned = [flight for flight in flights if departures[flight] == 0]
     for flight in pinned:
         pinned.extend(holds_up.pop(flight, []))
     assert set(pinned) == flights
+    return departures
 
 
 def audit_answer(flights, network, report):
@@ -169,16 +172,20 @@ def audit_preface(listed, added, dropped, preface):
     assert sorted(changes) == sorted(expected)
 
 
-def audit(listed, added=(), dropped=(), what_if=True, most_rows=None, declared=()):
-    """Runs the program, audits all that it prints, and returns what it found."""
+def run_program(listed, added=(), dropped=(), others=(), declared=()):
     options = [f"--add-aircraft={line}" for line in added] + [f"--drop={line}" for line in dropped]
     rng.shuffle(options)
-    command = [os.environ["PROGRAM"], *options] + ([] if what_if else ["--no-what-if"])
-    run = subprocess.run(command, input=written(listed, declared), capture_output=True, text=True)
+    command = [os.environ["PROGRAM"], *options, *others]
+    return subprocess.run(command, input=written(listed, declared), capture_output=True, text=True)
+
+
+def audit(listed, added=(), dropped=(), what_if=True, most_rows=None, declared=()):
+    """Runs the program, audits all that it prints, and returns what it found."""
+    run = run_program(listed, added, dropped, [] if what_if else ["--no-what-if"], declared)
     assert run.stderr == "", run.stderr
 
     sections = run.stdout.split("\n\n")
-    if options:
+    if added or dropped:
         audit_preface(listed, added, dropped, sections.pop(0))
     report = {re.match(r"[^:,]*", section)[0]: section for section in sections}
 
@@ -190,6 +197,124 @@ def audit(listed, added=(), dropped=(), what_if=True, most_rows=None, declared=(
     if "What if" in report:
         audit_what_if(listed, added, dropped, report, most_rows)
     return found
+
+
+def audit_grid_circuit(network, grid, heading, section):
+    """Returns the period on the grid, once this circuit is seen to rule out any shorter one."""
+    circuit = audit_circuit(network, rows(section))
+    rounded = [step.minutes + -step.minutes % grid for step in circuit]
+    assert [int(row[6]) for row in rows(section)] == rounded
+    minutes, back = sum(rounded), sum(step.back for step in circuit)
+    totals = f"Critical circuit on the grid: {minutes:,} minutes? over {back:,} repetitions?\n"
+    assert re.match(totals, section)
+    period = period_in(re.fullmatch(f"Shortest period on a {grid}-minute grid: (.*)", heading)[1])
+    assert period == grid or (period - grid) * back < minutes
+    return period
+
+
+def clock(time):
+    return f"{int(time) // 60:02}:{int(time) % 60:02}"
+
+
+def audit_day(network, departures, period, day, section):
+    """Returns the number of repetitions, which it finds by adding one at a time."""
+    start, end = day
+    count, last = 0, max(departures.values())
+    while start + last + count * period <= end and (count + 1) * period <= 1440:
+        count += 1
+    hours = f"from {clock(start)} to {clock(end)}"
+    if count == 0:
+        assert section == f"Day: no repetition fits {hours}."
+        return 0
+
+    assert re.match(f"Day: {count:,} repetitions? {hours}\n", section)
+    assert rows(section) == [
+        [flight, " ".join(clock(start + time + i * period) for i in range(count))]
+        for flight, time in departures.items()
+    ]
+
+    # Counted from the printed times alone, no flight leaves too soon on any day.
+    flown = {f: [60 * int(t[:2]) + int(t[3:]) for t in times.split()] for f, times in rows(section)}
+    for d in network.values():
+        for i, time in enumerate(flown[d.target]):
+            days, earlier = divmod(i - d.back, count)
+            assert time >= 1440 * days + flown[d.source][earlier] + d.minutes
+    return count
+
+
+def shortest_on_grid(listed, added, dropped, grid):
+    return audit_published(listed, grid, added=added, dropped=dropped, most_rows=0)[0]
+
+
+def audit_grid_what_if(listed, added, dropped, grid, lines, section, most_rows):
+    network = edited(listed, added, dropped)
+    assert section.startswith("What if: the shortest period on the grid, in minutes,")
+    table = rows(section)[:-1]
+    assert lines_of(network, table) == lines
+    for row in rng.sample(table, min(len(table), most_rows)):
+        line = int(row[0])
+        shown = NO_CIRCUIT if row[7] == "any" else number(row[7])
+        assert shown == shortest_on_grid(listed, added, [*dropped, line], grid)
+        if network[line].kind == "aircraft":
+            assert number(row[6]) == shortest_on_grid(listed, [*added, line], dropped, grid)
+        else:
+            assert row[6] == "-"
+
+
+def audit_published(listed, grid=None, period=None, day=None, added=(), dropped=(), most_rows=2):
+    """Audits what these options change in a report. Returns the shortest period and the outcome."""
+    hours = day and f"{clock(day[0])}-{clock(day[1])}"
+    given = {"grid": grid, "period": period, "day": hours}
+    options = [f"--{name}={value}" for name, value in given.items() if value]
+    run = run_program(listed, added, dropped, options)
+    plain = run_program(listed, added, dropped)
+    network = edited(listed, added, dropped)
+    if plain.returncode == 1:
+        assert (run.returncode, run.stderr) == (1, "")
+        assert run.stdout.split("\n\n")[-1] == plain.stdout.split("\n\n")[-1]
+        return IMPOSSIBLE, "impossible"
+    if day and not period and not has_circuit(network.values()):
+        assert (run.returncode, run.stdout) == (2, "") and "--day needs --period" in run.stderr
+        return NO_CIRCUIT, "refused"
+
+    assert run.stderr == "", run.stderr
+    sections, usual = (r.stdout.rstrip("\n").split("\n\n") for r in (run, plain))
+    if added or dropped:
+        summary, usual_summary = sections.pop(0).splitlines()[0], usual.pop(0).splitlines()[0]
+        if not grid or "shortest period" not in usual_summary:
+            assert summary == usual_summary
+        elif most_rows:
+            assert summary.startswith("As listed, the shortest period on the grid is ")
+            assert period_in(summary) == shortest_on_grid(listed, (), (), grid)
+
+    if has_circuit(network.values()):
+        assert [sections.pop(0), sections.pop(0)] == usual[:2]
+        shortest, what_if = period_in(usual[0]), sections.pop()
+        if grid:
+            lines = lines_of(network, rows(sections[1]))
+            shortest = audit_grid_circuit(network, grid, sections.pop(0), sections.pop(0))
+            audit_grid_what_if(listed, added, dropped, grid, lines, what_if, most_rows)
+        else:
+            assert what_if == usual[-1]
+    else:
+        assert sections.pop(0) == ("No circuit limits the period." if period else usual[0])
+        shortest = 0
+
+    outcome = "published"
+    if period:
+        chosen = sections.pop(0)
+        assert chosen.startswith("Chosen period: ") and period_in(chosen) == period
+        assert chosen.endswith(" is too short.") == (period < shortest)
+    if period and period < shortest:
+        outcome = "too short"
+    else:
+        report = {"Timetable": sections.pop(0), "Slack": sections.pop(0)}
+        used = period or shortest
+        departures = audit_timetable(flights_in(listed), network, used, report, grid or 1)
+        if day and not audit_day(network, departures, used, day, sections.pop(0)):
+            outcome = "no repetition"
+    assert sections == [] and run.returncode == (0 if outcome == "published" else 4)
+    return shortest if has_circuit(network.values()) else NO_CIRCUIT, outcome
 
 
 def numbered(dependencies):
@@ -272,3 +397,29 @@ for _ in range(100):
     audit_declared(random_network(6, 10, most_minutes=2))
     audit_declared(random_network(4, rng.randint(1, 7), least_back=0))
 audit_declared(random_network(2_500, 25_000), most_rows=2)
+
+# Grids, chosen periods and days, in every mix and with changes. Each outcome has to be met.
+outcomes = Counter()
+for _ in range(600):
+    small = random_network(5, rng.randint(1, 9), most_minutes=rng.choice([9, 200]), least_back=0)
+    grid = rng.choice([None, None, 1, 5, 7, 15, 60, 1440])
+    step = grid or 1
+    steps = rng.randint(1, rng.choice([10, 100, 400]) // step + 1)
+    period = steps * step if not grid or rng.random() < 0.5 else None
+    start = step * rng.randint(0, 600 // step)
+    day = rng.choice([None, (start, 1439), (start, rng.randint(start + 1, 1439))])
+    aircraft = [line for line, dependency in small.items() if dependency.kind == "aircraft"]
+    added = rng.choices(aircraft, k=rng.randint(0, 1)) if aircraft else []
+    dropped = rng.choices(list(small), k=rng.randint(0, 1))
+    outcomes[audit_published(small, grid, period, day, added, dropped)[1]] += 1
+assert len(outcomes) == 5 and min(outcomes.values()) >= 10, outcomes
+
+# Rounding takes these totals past 10^18, and the longest period multiplies the longest reach.
+audit_published(largest, grid=1440, added=list(largest))
+audit_published(largest, period=10**18, day=(0, 1439))
+audit_published(numbered([("aircraft", "a", "a", 10**18, 1)]), grid=1439)
+audit_published(random_network(20, 100, 10**16, most_back=10**16), grid=1000, period=10**18)
+
+large = random_network(2_500, 25_000, most_minutes=20)
+assert audit_published(large, grid=5, day=(0, 1439), most_rows=1)[1] == "published"
+assert audit_published(large, period=600, day=(360, 1320))[1] == "published"
