@@ -4,7 +4,7 @@ part proofs/changes, proofs/stretches
 import graph
 import parallel
 import ./circuits { has_no_circuit, has_same_totals, is_chain, is_circuit, positions_around }
-import ./network { Dependency, Network, is_in_line_order, links, max_added }
+import ./network { Dependency, Network, is_in_line_order, links, max_added, max_rounding }
 import ./optimality
 import ./ratio { Ratio }
 import ./solver { has_no_deadlock }
@@ -106,7 +106,7 @@ pub fn apply_all(listed: Network, requested: [Change]) -> Network {
     network = apply(network, change)
   }
 
-  proof edits_keep_it_valid(listed, requested, network, 0)
+  proof edits_keep_it_valid(listed, requested, network, 0, 0)
   network
 }
 
@@ -138,7 +138,8 @@ pub spec fn Effect.is_right_for(
 
 // What the action would do at each of these connections, by itself.
 pub fn effects(network: Network, action: Action, connections: [Dependency]) -> List<Effect> {
-  proved require network.is_valid(max_added), every d in connections { network.dependencies.has(d) }
+  proved require network.is_within(max_added, max_rounding),
+    every d in connections { network.dependencies.has(d) }
   proved require has_no_deadlock(network.dependencies)
 
   claim result.size == connections.size
@@ -164,7 +165,8 @@ pub fn effects(network: Network, action: Action, connections: [Dependency]) -> L
 // Groups consecutive connections that meet at a flight which has no others. They lie on the same
 // circuits, so a change has the same effect at each, and it only has to be solved once.
 fn unbranched_stretches(network: Network, connections: [Dependency]) -> List<List<Dependency>> {
-  proved require network.is_valid(max_added), every d in connections { network.dependencies.has(d) }
+  proved require network.is_within(max_added, max_rounding),
+    every d in connections { network.dependencies.has(d) }
 
   claim never panics
   claim joined(result) == connections
@@ -196,7 +198,8 @@ fn unbranched_stretches(network: Network, connections: [Dependency]) -> List<Lis
 }
 
 fn effect(network: Network, action: Action, stretch: [Dependency]) -> Effect {
-  proved require network.is_valid(max_added), is_stretch(network.dependencies, stretch)
+  proved require network.is_within(max_added, max_rounding),
+    is_stretch(network.dependencies, stretch)
   proved require has_no_deadlock(network.dependencies)
 
   claim never panics except [links, positions_around, graph.Graph.checked]
@@ -207,7 +210,13 @@ fn effect(network: Network, action: Action, stretch: [Dependency]) -> Effect {
 
   connection = stretch.first_where(step => action.applies_to(step)) else return :not_applicable
   changed = apply(network, Change { action, line: connection.line })
-  proof edits_keep_it_valid(network, [Change { action, line: connection.line }], changed, max_added)
+  proof edits_keep_it_valid(
+    network,
+    [Change { action, line: connection.line }],
+    changed,
+    max_added,
+    max_rounding,
+  )
   proof easing_closes_no_circle(network.dependencies, action, connection)
   :workable(solution) = solver.solve(changed) else panic("a change never closes a circle")
   found = period_of(solution)

@@ -2,10 +2,13 @@
 //
 // Any wait in such a timetable is a multiple too. So it works exactly when it works for the network
 // whose minutes are rounded up to the grid, and the ordinary solver can be given that network.
+part proofs/grids
+
 import ./changes { Action, Effect }
-import ./network { Count, Dependency, Network, max_added, max_grid }
+import ./circuits { is_circuit }
+import ./network { Count, Dependency, Network, is_in_line_order, max_added, max_grid, max_rounding }
 import ./ratio { Ratio }
-import ./solver { has_no_deadlock }
+import ./solver { has_no_deadlock, is_deadlock }
 import ./timetable { Timetable }
 
 pub type Grid = Int where 1 <= it <= max_grid
@@ -14,8 +17,30 @@ pub fn rounded(dependency: Dependency, grid: Grid) -> Dependency {
   Dependency { ..dependency, minutes: dependency.minutes.round_up(grid) }
 }
 
+pub spec fn can_round(dependencies: [Dependency]) -> Bool {
+  every d in dependencies { d.minutes <= Int.max_value() - max_grid }
+}
+
+pub spec fn all_rounded(dependencies: [Dependency], grid: Grid) -> [Dependency] {
+  require can_round(dependencies)
+
+  dependencies.map(d => rounded(d, grid))
+}
+
 fn rounded_network(network: Network, grid: Grid) -> Network {
-  Network { ..network, dependencies: network.dependencies.map(d => rounded(d, grid)) }
+  proved require network.is_valid(max_added), has_no_deadlock(network.dependencies)
+
+  claim never panics
+  claim result.flights == network.flights
+  claim can_round(network.dependencies)
+    and result.dependencies == all_rounded(network.dependencies, grid)
+  claim result.is_within(max_added, max_rounding), has_no_deadlock(result.dependencies)
+
+  dependencies = network.dependencies.map(d => rounded(d, grid))
+  after = Network { ..network, dependencies }
+  proof rounding_keeps_it_valid(network, grid, after)
+  proof rounding_closes_no_circle(network.dependencies, grid)
+  after
 }
 
 // The least multiple of the grid that's at least this ratio, and isn't 0.
@@ -30,6 +55,8 @@ pub data Limit { grid: Grid, period: Count, critical: List<Dependency> }
 pub fn limit(network: Network, grid: Grid) -> Limit? {
   proved require network.is_valid(max_added), has_no_deadlock(network.dependencies)
 
+  claim if result is some(found) { is_circuit(network.dependencies, found.critical) }
+
   :workable(solution) =
     solver.solve(rounded_network(network, grid)) else panic("rounding never closes a circle")
   circuit = try solution.critical
@@ -38,6 +65,12 @@ pub fn limit(network: Network, grid: Grid) -> Limit? {
 }
 
 fn on_line(dependencies: [Dependency], line: Size) -> Dependency {
+  proved require is_in_line_order(dependencies), any d in dependencies { d.line == line }
+
+  claim never panics
+  claim dependencies.has(result)
+  claim every d in dependencies { (d.line == line) == (d == result) }
+
   dependencies[dependencies.partition_point(d => d.line < line)]
 }
 

@@ -10,6 +10,9 @@ pub const max_added = 1 << 56
 
 pub const max_grid = 1440
 
+// No list has over 2^48 lines, so rounding it up to a grid can't add more minutes than this.
+pub const max_rounding = max_grid << 48
+
 pub type Count = Int where it >= 0
 
 // A flight's position in `Network.flights`.
@@ -43,9 +46,14 @@ pub spec fn is_in_line_order(dependencies: [Dependency]) -> Bool {
 
 // The network could come from a list, with at most this many aircraft added.
 pub spec fn Network.is_valid(self, added_aircraft: Int) -> Bool {
+  @is_within(added_aircraft, added_minutes: 0)
+}
+
+// The same, but rounding may also have added this many minutes.
+pub spec fn Network.is_within(self, added_aircraft: Int, added_minutes: Int) -> Bool {
   names_known_flights(@dependencies, @flights.size)
     and is_in_line_order(@dependencies)
-    and @dependencies.sum(d => d.minutes) <= max_total
+    and @dependencies.sum(d => d.minutes) <= max_total + added_minutes
     and @dependencies.sum(d => d.back) <= max_total + added_aircraft
 }
 

@@ -47,6 +47,32 @@ pub proof fn no_shorter_period_works(dependencies: [Dependency], solution: Solut
   if solution.critical is some(circuit) { waits_add_up(circuit, rival) }
 }
 
+// No timetable at all works at this period, or at a shorter one.
+pub spec fn is_too_short(dependencies: [Dependency], minutes: Int) -> Bool {
+  every rival: Rival {
+    if rival.meets(dependencies) { rival.period > minutes * rival.ticks_per_minute }
+  }
+}
+
+pub proof fn a_circuit_rules_out(
+  dependencies: [Dependency],
+  circuit: [Dependency],
+  ratio: Ratio,
+  minutes: Int,
+) {
+  require is_circuit(dependencies, circuit), circuit.sum(step => step.back) > 0
+  require excess(circuit, ratio) == 0, ratio.minutes > minutes * ratio.repetitions
+
+  claim is_too_short(dependencies, minutes)
+
+  prove circuit.sum(step => step.minutes) > minutes * circuit.sum(step => step.back)
+  prove every rival: Rival {
+    if rival.meets(dependencies) { rival.period > minutes * rival.ticks_per_minute }
+  } by {
+    waits_add_up(circuit, rival)
+  }
+}
+
 // A network with no circuit has a period of 0, so its timetable works at any period.
 pub proof fn a_longer_period_works_too(
   dependency: Dependency,

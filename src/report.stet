@@ -1,6 +1,7 @@
 // Words an answer for the planner. Each section ends with a line break.
 import unicode { Align, format_table }
 import ./changes { Action, Change, Effect }
+import ./circuits { is_circuit }
 import ./days { Day, as_clock }
 import ./grids { Grid, Limit }
 import ./network { Count, Dependency, Flight, Network, max_added }
@@ -17,6 +18,7 @@ pub fn answer(network: Network, found: Answer, with_effects: Bool) -> Text {
     :workable(plan) => plan.exact.solves(network.dependencies)
       and plan.exact.is_earliest_for(network)
       and has_no_deadlock(network.dependencies)
+      and if plan.on_grid is some(limit) { is_circuit(network.dependencies, limit.critical) }
   }
 
   match found {
@@ -54,6 +56,7 @@ fn impossible(network: Network, circle: [Dependency]) -> Text {
 fn workable(network: Network, plan: Plan, with_effects: Bool) -> Text {
   proved require network.is_valid(max_added), has_no_deadlock(network.dependencies)
   proved require plan.exact.solves(network.dependencies)
+  proved require if plan.on_grid is some(limit) { is_circuit(network.dependencies, limit.critical) }
 
   var sections: List<Text> = [period_section(network, plan)]
   if plan.on_grid is some(limit) { sections.push(grid_section(network, limit)) }

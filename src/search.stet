@@ -24,7 +24,7 @@ pub data Proposal {
   circuit: List<Size>?,    // Positions in the list of dependencies.
 }
 
-// This leaves room for added aircraft, and four times as much still fits in an Int.
+// This leaves room for added aircraft and for rounding, and four times as much fits in an Int.
 const max_chain = 2 * max_total
 
 pub spec fn totals_fit(dependencies: [Dependency]) -> Bool {
@@ -102,6 +102,7 @@ pub fn propose(dependencies: [Dependency], order: [Flight], wanted: Count? = non
     if held.has(tight.from) {
       period = next.period.in_lowest_terms()
       proof works_at_an_equal_period(search, next.period, period)
+      proof if wanted is some(minutes) { equal_periods_agree(minutes, 1, next.period, period) }
       return search.proposal(period, search.circuit_closed_by(next.position))
     }
 

@@ -1,8 +1,8 @@
 // Solves a network. The search proposes an answer, and it's only returned once it has been checked.
 import graph
-import ./circuits { has_no_circuit, is_circuit, positions_around }
-import ./network { Count, Dependency, Network, links, max_added, names_known_flights }
-import ./optimality { is_earliest }
+import ./circuits { has_no_circuit, is_circuit, positions_around, steps_at }
+import ./network { Count, Dependency, Network, links, max_added, max_rounding, names_known_flights }
+import ./optimality { is_earliest, is_too_short }
 import ./search
 import ./timetable { Timetable }
 
@@ -35,6 +35,13 @@ pub spec fn Solution.is_earliest_for(self, network: Network) -> Bool {
     and is_earliest(network.dependencies, @timetable)
 }
 
+// It works, every flight has a time, and none could leave earlier at that period.
+pub spec fn is_best_for(network: Network, timetable: Timetable) -> Bool {
+  timetable.departures.size == network.flights.size
+    and is_earliest(network.dependencies, timetable)
+    and every dependency in network.dependencies { timetable.satisfies(dependency) }
+}
+
 // A circle of flights that wait on each other within one repetition.
 pub spec fn is_deadlock(dependencies: [Dependency], steps: [Dependency]) -> Bool {
   is_circuit(dependencies, steps) and every step in steps { step.back == 0 }
@@ -45,7 +52,7 @@ pub spec fn has_no_deadlock(dependencies: [Dependency]) -> Bool {
 }
 
 pub fn solve(network: Network) -> Outcome {
-  proved require network.is_valid(max_added + 1)  // The what-if table adds one more.
+  proved require network.is_within(max_added + 1, max_rounding)  // The what-if table adds one more.
 
   claim never panics except [links, positions_around, graph.Graph.checked]
   claim terminates
@@ -64,11 +71,22 @@ pub fn solve(network: Network) -> Outcome {
 
 // The earliest timetable that repeats every `period` minutes, or none if that's too short.
 pub fn timetable_at(network: Network, period: Count) -> Timetable? {
-  proved require network.is_valid(max_added), has_no_deadlock(network.dependencies)
+  proved require network.is_within(max_added, max_rounding), has_no_deadlock(network.dependencies)
+
+  claim never panics except [links, positions_around, graph.Graph.checked]
+  claim terminates
+  claim match result {
+    some(timetable) => timetable.repeats_every(period) and is_best_for(network, timetable)
+    none => is_too_short(network.dependencies, period)
+  }
 
   :sorted(order) = waiting_order(network) else panic("the network is impossible")
   proposal = search.propose(network.dependencies, order, wanted: period)
-  if proposal.circuit is not none { return none }
+  if proposal.circuit is some(positions) {
+    spec circuit = steps_at(network.dependencies, positions)
+    proof optimality.a_circuit_rules_out(network.dependencies, circuit, proposal.period, period)
+    return none
+  }
 
   timetable = Timetable { ticks_per_minute: 1, period, departures: proposal.departures }
   if not timetable.satisfies_all(network.dependencies) { panic("a dependency isn't met") }

@@ -12,6 +12,11 @@ pub data Timetable {
 // The period in minutes.
 pub fn Timetable.ratio(self) -> Ratio { Ratio { minutes: @period, repetitions: @ticks_per_minute } }
 
+// Its times are whole minutes, and this is its period.
+pub spec fn Timetable.repeats_every(self, minutes: Int) -> Bool {
+  @ticks_per_minute == 1 and @period == minutes
+}
+
 pub spec fn Timetable.departure(self, flight: Flight, repetition: Int) -> Int {
   (@departures.get(flight) else 0) + repetition * @period
 }

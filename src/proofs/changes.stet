@@ -12,12 +12,18 @@ proof fn one_more_edit(dependencies: [Dependency], changes: [Change], next: Chan
   }
 }
 
-proof fn edits_keep_it_valid(before: Network, changes: [Change], after: Network, added: Int) {
-  require before.is_valid(added), has_room(before.dependencies, changes)
+proof fn edits_keep_it_valid(
+  before: Network,
+  changes: [Change],
+  after: Network,
+  added: Int,
+  rounding: Int,
+) {
+  require before.is_within(added, rounding), has_room(before.dependencies, changes)
   require after.flights == before.flights,
     after.dependencies == edited(before.dependencies, changes)
 
-  claim after.is_valid(added + changes.size)
+  claim after.is_within(added + changes.size, rounding)
 
   edits_keep_the_lines(before.dependencies, changes)
   edited_totals(before.dependencies, changes)
