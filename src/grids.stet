@@ -5,15 +5,47 @@
 part proofs/grids
 
 import ./changes { Action, Effect }
-import ./circuits { is_circuit }
+import ./circuits { has_no_circuit, is_circuit }
 import ./network { Count, Dependency, Network, is_in_line_order, max_added, max_grid, max_rounding }
-import ./ratio { Ratio }
-import ./solver { has_no_deadlock, is_deadlock }
+import ./optimality { Rival, excess, is_earliest, is_greatest_ratio, is_too_short }
+import ./ratio { Positive, Ratio }
+import ./solver { Solution, has_no_deadlock, is_deadlock }
 import ./timetable { Timetable }
 
 pub type Grid = Int where 1 <= it <= max_grid
 
+pub spec fn is_on(grid: Grid, rival: Rival) -> Bool {
+  rival.ticks_per_minute == 1
+    and rival.period % grid == 0
+    and every time in rival.departures { time % grid == 0 }
+}
+
+// Some timetable on the grid works at this period.
+pub spec fn can_repeat(dependencies: [Dependency], grid: Grid, period: Int) -> Bool {
+  any rival: Rival {
+    is_on(grid, rival) and rival.period == period and rival.meets(dependencies)
+  }
+}
+
+// It's on the grid and works, every flight has a time, and none could leave earlier on the grid.
+pub spec fn is_best_on(grid: Grid, network: Network, timetable: Timetable) -> Bool {
+  timetable.departures.size == network.flights.size
+    and timetable.period % grid == 0
+    and every time in timetable.departures { time >= 0 and time % grid == 0 }
+    and every dependency in network.dependencies { timetable.satisfies(dependency) }
+    and every rival: Rival {
+      if is_on(grid, rival) and rival.competes_with(timetable, network.dependencies) {
+        rival.is_nowhere_ahead_of(timetable)
+      }
+    }
+}
+
 pub fn rounded(dependency: Dependency, grid: Grid) -> Dependency {
+  require dependency.minutes <= Int.max_value() - max_grid
+
+  claim never panics
+  claim result.minutes % grid == 0, dependency.minutes <= result.minutes < dependency.minutes + grid
+
   Dependency { ..dependency, minutes: dependency.minutes.round_up(grid) }
 }
 
@@ -79,7 +111,20 @@ pub fn timetable_at(network: Network, grid: Grid, period: Count) -> Timetable? {
   proved require network.is_valid(max_added), has_no_deadlock(network.dependencies)
   proved require period % grid == 0
 
-  solver.timetable_at(rounded_network(network, grid), period)
+  claim match result {
+    some(timetable) => timetable.repeats_every(period) and is_best_on(grid, network, timetable)
+    none => not can_repeat(network.dependencies, grid, period)
+  }
+
+  on_grid = rounded_network(network, grid)
+  found = solver.timetable_at(on_grid, period)
+  proof rivals_meet_rounded(network.dependencies, grid)
+  proof if found is some(timetable) {
+    earliest_is_on_the_grid(network.dependencies, grid, timetable)
+    satisfies_as_listed(network.dependencies, grid, timetable)
+  }
+
+  found
 }
 
 // What the action would do to the shortest period on the grid, at each of these connections.

@@ -44,3 +44,129 @@ proof fn rounding_closes_no_circle(dependencies: [Dependency], grid: Grid) {
     prove is_deadlock(dependencies, circle.map(step => unrounded(dependencies, grid, step)))
   }
 }
+
+proof fn multiples_add_up(grid: Grid, later: Int, back: Int, period: Int, earlier: Int) {
+  require later % grid == 0, period % grid == 0, earlier % grid == 0
+
+  claim (later + back * period - earlier) % grid == 0
+
+  steps = later / grid + back * (period / grid) - earlier / grid
+  prove later + back * period - earlier == steps * grid
+}
+
+proof fn multiples_are_a_step_apart(grid: Grid, first: Int, second: Int) {
+  require first % grid == 0, second % grid == 0
+
+  claim first <= second or first >= second + grid
+}
+
+// A wait on the grid that's long enough for the listed minutes is long enough for the rounded ones.
+proof fn rivals_meet_rounded(dependencies: [Dependency], grid: Grid) {
+  require can_round(dependencies)
+
+  claim every rival: Rival {
+    if is_on(grid, rival) and rival.meets(dependencies) {
+      rival.meets(all_rounded(dependencies, grid))
+    }
+  } by {
+    rival_meets_rounded(dependencies, grid, rival)
+  }
+}
+
+proof fn rival_meets_rounded(dependencies: [Dependency], grid: Grid, rival: Rival) {
+  require can_round(dependencies), is_on(grid, rival), rival.meets(dependencies)
+
+  claim rival.meets(all_rounded(dependencies, grid))
+
+  prove every d in dependencies { wait(rival, d) >= rounded(d, grid).minutes } by {
+    multiples_add_up(grid, rival.departure(d.to), d.back, rival.period, rival.departure(d.from))
+    multiples_are_a_step_apart(grid, rounded(d, grid).minutes, wait(rival, d))
+  }
+}
+
+spec fn wait(rival: Rival, d: Dependency) -> Int {
+  rival.departure(d.to) + d.back * rival.period - rival.departure(d.from)
+}
+
+proof fn satisfies_as_listed(dependencies: [Dependency], grid: Grid, timetable: Timetable) {
+  require can_round(dependencies),
+    every d in all_rounded(dependencies, grid) { timetable.satisfies(d) }
+
+  claim every d in dependencies { timetable.satisfies(d) } by {
+    prove timetable.satisfies(rounded(d, grid))
+  }
+}
+
+// The last minute on the grid that isn't after this tick.
+spec fn moved_back(time: Int, ticks_per_minute: Positive, grid: Grid) -> Int {
+  claim if time >= 0 {
+    result >= 0
+      and result % grid == 0
+      and result * ticks_per_minute <= time < (result + grid) * ticks_per_minute
+  }
+
+  time / (ticks_per_minute * grid) * grid
+}
+
+spec fn moved_onto(grid: Grid, timetable: Timetable, period: Int) -> Rival {
+  departures =
+    timetable.departures.map(time => moved_back(Int(time), timetable.ticks_per_minute, grid))
+  Rival { ticks_per_minute: 1, period, departures }
+}
+
+// A timetable for the rounded minutes still works if each flight moves back onto the grid, and its
+// period is lengthened to one on the grid.
+proof fn it_can_move_onto_the_grid(
+  dependencies: [Dependency],
+  grid: Grid,
+  timetable: Timetable,
+  period: Int,
+) {
+  require can_round(dependencies),
+    every d in all_rounded(dependencies, grid) { timetable.satisfies(d) }
+  require every time in timetable.departures { time >= 0 }
+  require period % grid == 0, period * timetable.ticks_per_minute >= timetable.period
+
+  spec rival = moved_onto(grid, timetable, period)
+  claim is_on(grid, rival)
+    and rival.meets(all_rounded(dependencies, grid))
+    and rival.meets(dependencies)
+
+  prove every d in dependencies { wait(rival, d) >= rounded(d, grid).minutes } by {
+    prove timetable.satisfies(rounded(d, grid))
+    one_wait_moves(rounded(d, grid), grid, timetable, period)
+  }
+}
+
+proof fn one_wait_moves(d: Dependency, grid: Grid, timetable: Timetable, period: Int) {
+  require timetable.satisfies(d),
+    d.minutes % grid == 0,
+    every time in timetable.departures { time >= 0 }
+  require period % grid == 0, period * timetable.ticks_per_minute >= timetable.period
+
+  spec rival = moved_onto(grid, timetable, period)
+  claim wait(rival, d) >= d.minutes
+
+  ticks = timetable.ticks_per_minute
+  prove timetable.departure(d.to, 0) >= timetable.ready(d, 0)
+  mul_monotonic(timetable.period, period * ticks, d.back)
+  prove (wait(rival, d) + grid) * ticks > d.minutes * ticks
+  multiples_add_up(grid, rival.departure(d.to), d.back, period, rival.departure(d.from))
+  multiples_are_a_step_apart(grid, d.minutes, wait(rival, d))
+}
+
+// If a flight were off the grid, it could leave earlier.
+proof fn earliest_is_on_the_grid(dependencies: [Dependency], grid: Grid, timetable: Timetable) {
+  require can_round(dependencies),
+    every d in all_rounded(dependencies, grid) { timetable.satisfies(d) }
+  require is_earliest(all_rounded(dependencies, grid), timetable)
+  require timetable.ticks_per_minute == 1, timetable.period % grid == 0
+
+  claim every time in timetable.departures { time % grid == 0 }
+
+  it_can_move_onto_the_grid(dependencies, grid, timetable, timetable.period)
+  rival = moved_onto(grid, timetable, timetable.period)
+  prove rival.competes_with(timetable, all_rounded(dependencies, grid))
+  prove rival.is_nowhere_ahead_of(timetable)
+  prove every flight, time in timetable.departures { rival.departure(flight) == time }
+}
