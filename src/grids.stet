@@ -27,6 +27,12 @@ pub spec fn can_repeat(dependencies: [Dependency], grid: Grid, period: Int) -> B
   }
 }
 
+pub spec fn is_shortest_on(grid: Grid, dependencies: [Dependency], period: Int) -> Bool {
+  period >= grid
+    and can_repeat(dependencies, grid, period)
+    and every shorter in grid..period { not can_repeat(dependencies, grid, shorter) }
+}
+
 // It's on the grid and works, every flight has a time, and none could leave earlier on the grid.
 pub spec fn is_best_on(grid: Grid, network: Network, timetable: Timetable) -> Bool {
   timetable.departures.size == network.flights.size
@@ -75,25 +81,53 @@ fn rounded_network(network: Network, grid: Grid) -> Network {
   after
 }
 
-// The least multiple of the grid that's at least this ratio, and isn't 0.
+// The period is the least multiple of the grid that's at least this ratio, and isn't 0.
+pub spec fn is_period_for(ratio: Ratio, grid: Grid, period: Int) -> Bool {
+  period >= grid
+    and period % grid == 0
+    and period * ratio.repetitions >= ratio.minutes
+    and (period == grid or (period - grid) * ratio.repetitions < ratio.minutes)
+}
+
 fn period_for(ratio: Ratio, grid: Grid) -> Count {
+  claim is_period_for(ratio, grid, result)
+
   max(ratio.minutes.ceil_div(ratio.repetitions), 1).round_up(grid)
 }
 
 // The shortest period on a grid, and the circuit that sets it, with its minutes as listed.
 pub data Limit { grid: Grid, period: Count, critical: List<Dependency> }
 
-// A network with no circuit has none.
+pub spec fn Limit.is_right_for(self, dependencies: [Dependency]) -> Bool {
+  is_shortest_on(@grid, dependencies, @period)
+    and is_circuit(dependencies, @critical)
+    and can_round(dependencies)
+    and any ratio: Ratio {
+      is_greatest_ratio(all_rounded(dependencies, @grid), ratio)
+        and all_rounded(@critical, @grid).sum(step => step.back) > 0
+        and excess(all_rounded(@critical, @grid), ratio) == 0
+        and is_period_for(ratio, @grid, @period)
+    }
+}
+
 pub fn limit(network: Network, grid: Grid) -> Limit? {
   proved require network.is_valid(max_added), has_no_deadlock(network.dependencies)
 
-  claim if result is some(found) { is_circuit(network.dependencies, found.critical) }
+  claim match result {
+    some(found) => found.grid == grid and found.is_right_for(network.dependencies)
+    none => has_no_circuit(network.dependencies)
+  }
 
   :workable(solution) =
     solver.solve(rounded_network(network, grid)) else panic("rounding never closes a circle")
+  proof rounding_keeps_each_circuit(network.dependencies, grid)
   circuit = try solution.critical
   critical = circuit.map(step => on_line(network.dependencies, step.line))
-  Limit { grid, period: period_for(solution.timetable.ratio(), grid), critical }
+  period = period_for(solution.timetable.ratio(), grid)
+  prove all_rounded(critical, grid) == circuit
+  proof optimality.period_is_the_greatest_ratio(all_rounded(network.dependencies, grid), solution)
+  proof period_is_the_shortest(network.dependencies, grid, solution, period)
+  Limit { grid, period, critical }
 }
 
 fn on_line(dependencies: [Dependency], line: Size) -> Dependency {

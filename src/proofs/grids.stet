@@ -170,3 +170,39 @@ proof fn earliest_is_on_the_grid(dependencies: [Dependency], grid: Grid, timetab
   prove rival.is_nowhere_ahead_of(timetable)
   prove every flight, time in timetable.departures { rival.departure(flight) == time }
 }
+
+proof fn rounding_keeps_each_circuit(dependencies: [Dependency], grid: Grid) {
+  require can_round(dependencies)
+
+  claim if has_no_circuit(all_rounded(dependencies, grid)) { has_no_circuit(dependencies) }
+
+  prove every steps: List<Dependency> {
+    if is_circuit(dependencies, steps) {
+      is_circuit(all_rounded(dependencies, grid), all_rounded(steps, grid))
+    }
+  }
+}
+
+proof fn period_is_the_shortest(
+  dependencies: [Dependency],
+  grid: Grid,
+  solution: Solution,
+  period: Int,
+) {
+  require can_round(dependencies), solution.solves(all_rounded(dependencies, grid))
+  require every time in solution.timetable.departures { time >= 0 }
+  require is_period_for(solution.timetable.ratio(), grid, period)
+
+  claim is_shortest_on(grid, dependencies, period)
+
+  it_can_move_onto_the_grid(dependencies, grid, solution.timetable, period)
+  prove every rival: Rival {
+    if is_on(grid, rival) and rival.meets(dependencies) and rival.period >= grid {
+      rival.period >= period
+    }
+  } by {
+    rival_meets_rounded(dependencies, grid, rival)
+    optimality.no_shorter_period_works(all_rounded(dependencies, grid), solution, rival)
+    multiples_are_a_step_apart(grid, period, rival.period)
+  }
+}
