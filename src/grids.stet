@@ -4,11 +4,11 @@
 // whose minutes are rounded up to the grid, and the ordinary solver can be given that network.
 part proofs/grids
 
-import ./changes { Action, Effect }
+import ./changes { Action, Change, Effect, apply, edited, has_room }
 import ./circuits { has_no_circuit, is_circuit }
 import ./network { Count, Dependency, Network, is_in_line_order, max_added, max_grid, max_rounding }
 import ./optimality { Rival, excess, is_earliest, is_greatest_ratio, is_too_short }
-import ./ratio { Positive, Ratio }
+import ./ratio { Positive, Ratio, ordered_through }
 import ./solver { Solution, has_no_deadlock, is_deadlock }
 import ./timetable { Timetable }
 
@@ -161,6 +161,30 @@ pub fn timetable_at(network: Network, grid: Grid, period: Count) -> Timetable? {
   found
 }
 
+pub spec fn is_figure_for(dependencies: [Dependency], grid: Grid, effect: Effect) -> Bool {
+  match effect {
+    :period(shown) => shown.repetitions == 1 and can_round(dependencies) and any ratio: Ratio {
+      is_greatest_ratio(all_rounded(dependencies, grid), ratio)
+        and is_period_for(ratio, grid, shown.minutes)
+    }
+    :no_circuit_left => has_no_circuit(dependencies)
+    :not_applicable => false
+  }
+}
+
+// This is what the planner would get on the grid by editing that connection's line.
+pub spec fn is_effect_on(
+  grid: Grid,
+  effect: Effect,
+  dependencies: [Dependency],
+  action: Action,
+  connection: Dependency,
+) -> Bool {
+  if action == :add_aircraft and connection.kind != :aircraft { return effect == :not_applicable }
+  change = Change { action, line: connection.line }
+  has_room(dependencies, [change]) and is_figure_for(edited(dependencies, [change]), grid, effect)
+}
+
 // What the action would do to the shortest period on the grid, at each of these connections.
 pub fn effects(
   network: Network,
@@ -171,9 +195,88 @@ pub fn effects(
   proved require network.is_valid(max_added), every d in connections { network.dependencies.has(d) }
   proved require has_no_deadlock(network.dependencies)
 
-  changes.effects(rounded_network(network, grid), action, connections.map(d => rounded(d, grid)))
-    .map(effect => match effect {
-      :period(ratio) => Effect.period(Ratio { minutes: period_for(ratio, grid), repetitions: 1 })
-      :no_circuit_left | :not_applicable => effect
-    })
+  claim result.size == connections.size
+  claim every i, d in connections {
+    is_effect_on(grid, result[i], network.dependencies, action, d)
+  }
+
+  on_grid = rounded_network(network, grid)
+  exact = changes.effects(on_grid, action, connections.map(d => rounded(d, grid)))
+  found = exact.map(effect => rounded_effect(effect, grid))
+  prove every i, d in connections {
+    is_effect_on(grid, found[i], network.dependencies, action, d)
+  } by {
+    effect_carries_over(network.dependencies, grid, action, d, exact[i], found[i])
+  }
+
+  found
+}
+
+fn rounded_effect(exact: Effect, grid: Grid) -> Effect {
+  claim is_rounded_from(exact, grid, result)
+
+  :period(ratio) = exact else return exact
+  :period(Ratio { minutes: period_for(ratio, grid), repetitions: 1 })
+}
+
+// A figure in the what-if table is the period in the report for the edited list.
+pub proof fn an_effect_agrees_with_solving(
+  dependencies: [Dependency],
+  effect: Effect,
+  found: Limit,
+) {
+  require is_figure_for(dependencies, found.grid, effect), found.is_right_for(dependencies)
+
+  claim effect == :period(Ratio { minutes: found.period, repetitions: 1 })
+
+  :period(shown) = effect else return
+  periods_agree(all_rounded(dependencies, found.grid), found.grid, shown.minutes, found.period)
+
+  // And the other way round, so the two are equal.
+  periods_agree(all_rounded(dependencies, found.grid), found.grid, found.period, shown.minutes)
+}
+
+pub proof fn no_list_of_changes_lengthens_the_period(
+  dependencies: [Dependency],
+  requested: [Change],
+  before: Limit,
+  after: Limit,
+) {
+  require has_room(dependencies, requested), before.grid == after.grid
+  require before.is_right_for(dependencies), after.is_right_for(edited(dependencies, requested))
+
+  claim after.period <= before.period
+
+  prove every rival: Rival {
+    if rival.meets(dependencies) and rival.period >= 0 {
+      rival.meets(edited(dependencies, requested))
+    }
+  }
+}
+
+// This is why the report only tries changes to the grid's critical circuit.
+pub proof fn a_change_elsewhere_leaves_the_period(
+  network: Network,
+  change: Change,
+  before: Limit,
+  after: Limit,
+) {
+  require has_room(network.dependencies, [change]), before.grid == after.grid
+  require before.is_right_for(network.dependencies),
+    after.is_right_for(apply(network, change).dependencies)
+  require every step in before.critical { step.line != change.line }
+
+  claim after.period == before.period
+
+  no_list_of_changes_lengthens_the_period(network.dependencies, [change], before, after)
+  changed = apply(network, change).dependencies
+  circuit = all_rounded(before.critical, before.grid)
+  prove is_circuit(all_rounded(changed, before.grid), circuit)
+  a_circuit_needs_its_period(
+    all_rounded(changed, before.grid),
+    circuit,
+    before.grid,
+    before.period,
+    after.period,
+  )
 }

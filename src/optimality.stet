@@ -156,7 +156,7 @@ pub proof fn an_effect_agrees_with_solving(
   }
 }
 
-proof fn greatest_ratio_is_unique(dependencies: [Dependency], first: Ratio, second: Ratio) {
+pub proof fn greatest_ratio_is_unique(dependencies: [Dependency], first: Ratio, second: Ratio) {
   require is_greatest_ratio(dependencies, first), is_greatest_ratio(dependencies, second)
 
   claim first.minutes * second.repetitions <= second.minutes * first.repetitions

@@ -206,3 +206,99 @@ proof fn period_is_the_shortest(
     multiples_are_a_step_apart(grid, period, rival.period)
   }
 }
+
+spec fn is_rounded_from(exact: Effect, grid: Grid, shown: Effect) -> Bool {
+  :period(ratio) = exact else return shown == exact
+  shown is :period(whole) and whole.repetitions == 1 and is_period_for(ratio, grid, whole.minutes)
+}
+
+proof fn rounding_commutes_with_edits(dependencies: [Dependency], grid: Grid, edits: [Change]) {
+  require can_round(dependencies), has_room(dependencies, edits)
+
+  claim can_round(edited(dependencies, edits))
+    and has_room(all_rounded(dependencies, grid), edits)
+    and all_rounded(edited(dependencies, edits), grid)
+      == edited(all_rounded(dependencies, grid), edits)
+
+  if dependencies.size > 0 {
+    rounding_commutes_with_edits(dependencies[..dependencies.size - 1], grid, edits)
+  }
+}
+
+proof fn effect_carries_over(
+  dependencies: [Dependency],
+  grid: Grid,
+  action: Action,
+  at: Dependency,
+  exact: Effect,
+  shown: Effect,
+) {
+  require can_round(dependencies),
+    dependencies.has(at),
+    every d in dependencies { d.back < Int.max_value() }
+  require exact.is_right_for(all_rounded(dependencies, grid), action, rounded(at, grid))
+  require is_rounded_from(exact, grid, shown)
+
+  claim is_effect_on(grid, shown, dependencies, action, at)
+
+  change = Change { action, line: at.line }
+  rounding_commutes_with_edits(dependencies, grid, [change])
+  rounding_keeps_each_circuit(edited(dependencies, [change]), grid)
+  unfold exact.is_period_of(edited(all_rounded(dependencies, grid), [change]))
+}
+
+proof fn periods_agree(dependencies: [Dependency], grid: Grid, first: Int, second: Int) {
+  claim every low: Ratio {
+    every high: Ratio {
+      if is_greatest_ratio(dependencies, low)
+          and is_period_for(low, grid, first)
+          and is_greatest_ratio(dependencies, high)
+          and is_period_for(high, grid, second) {
+        first <= second
+      }
+    }
+  } by {
+    optimality.greatest_ratio_is_unique(dependencies, low, high)
+    periods_are_in_order(grid, low, first, high, second)
+  }
+}
+
+proof fn periods_are_in_order(grid: Grid, low: Ratio, first: Int, high: Ratio, second: Int) {
+  require low.minutes * high.repetitions <= high.minutes * low.repetitions
+  require is_period_for(low, grid, first), is_period_for(high, grid, second)
+
+  claim first <= second
+
+  prove low.minutes <= second * low.repetitions
+
+  multiples_are_a_step_apart(grid, first, second)
+}
+
+proof fn a_circuit_needs_its_period(
+  dependencies: [Dependency],
+  circuit: [Dependency],
+  grid: Grid,
+  needed: Int,
+  period: Int,
+) {
+  require is_circuit(dependencies, circuit), circuit.sum(step => step.back) > 0
+
+  claim every own: Ratio {
+    every greatest: Ratio {
+      if excess(circuit, own) == 0
+          and is_period_for(own, grid, needed)
+          and is_greatest_ratio(dependencies, greatest)
+          and is_period_for(greatest, grid, period) {
+        needed <= period
+      }
+    }
+  } by {
+    ordered_through(
+      own,
+      circuit.sum(step => step.minutes),
+      circuit.sum(step => step.back),
+      greatest,
+    )
+    periods_are_in_order(grid, own, needed, greatest, period)
+  }
+}
