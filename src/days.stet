@@ -1,5 +1,5 @@
 // A day's flying: the repetitions of a timetable that fit between two times on the clock.
-import ./network { Flight }
+import ./network { Count, Dependency, Flight }
 import ./timetable { Timetable }
 
 pub const minutes_per_day = 1440
@@ -38,10 +38,30 @@ pub Hours is FromText {
 
 pub data Day { hours: Hours, repetitions: Size }
 
-// Flies as many whole repetitions as end in time, and leave a full period before the next day's.
+// This many whole repetitions leave by the end, and take no more than 24 hours.
+pub spec fn Hours.can_hold(self, timetable: Timetable, repetitions: Int) -> Bool {
+  repetitions * timetable.period <= minutes_per_day and every time in timetable.departures {
+    @start + time + (repetitions - 1) * timetable.period <= @end
+  }
+}
+
+// It has as many repetitions as its hours can hold.
+pub spec fn Day.is_right_for(self, timetable: Timetable) -> Bool {
+  timetable.ticks_per_minute == 1
+    and timetable.period > 0
+    and every time in timetable.departures { time >= 0 }
+    and (@repetitions == 0 or @hours.can_hold(timetable, @repetitions))
+    and (timetable.departures.is_empty() or every more: Int {
+      if more > @repetitions { not @hours.can_hold(timetable, more) }
+    })
+}
+
 pub fn fit(timetable: Timetable, hours: Hours) -> Day {
   proved require timetable.ticks_per_minute == 1, timetable.period > 0
   proved require every time in timetable.departures { time >= 0 }
+
+  claim never panics
+  claim result.hours == hours and result.is_right_for(timetable)
 
   last_departure = timetable.departures.max() else 0
   spare = hours.end - hours.start - last_departure
@@ -50,7 +70,37 @@ pub fn fit(timetable: Timetable, hours: Hours) -> Day {
 }
 
 pub fn Day.departures(self, timetable: Timetable, flight: Flight) -> List<ClockTime> {
+  proved require @is_right_for(timetable), flight < timetable.departures.size
+
+  claim never panics
+  claim result.size == @repetitions
+  claim every repetition, time in result {
+    time == @hours.start + timetable.departure(flight, repetition) and time <= @hours.end
+  }
+
   List.filled_by(@repetitions, repetition => {
     ClockTime(@hours.start + Int(timetable.departures[flight]) + repetition * timetable.period)
   })
+}
+
+// Take any two of the listed departures, on the same day or some nights apart. If the second is
+// BACK repetitions after the first, counting on through the nights, it waits long enough.
+pub proof fn days_can_follow_each_other(
+  day: Day,
+  timetable: Timetable,
+  dependency: Dependency,
+  first: Size,
+  nights: Count,
+  second: Size,
+) {
+  require day.is_right_for(timetable), timetable.satisfies(dependency)
+  require first < day.repetitions, second < day.repetitions
+  require nights * day.repetitions + second - first == dependency.back
+
+  claim nights * minutes_per_day + day.departures(timetable, dependency.to)[second]
+    >= day.departures(timetable, dependency.from)[first] + dependency.minutes
+
+  prove timetable.departure(dependency.to, 0) >= timetable.ready(dependency, 0)
+
+  mul_monotonic(day.repetitions * timetable.period, minutes_per_day, nights)
 }

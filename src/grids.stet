@@ -148,11 +148,13 @@ pub fn timetable_at(network: Network, grid: Grid, period: Count) -> Timetable? {
   claim match result {
     some(timetable) => timetable.repeats_every(period) and is_best_on(grid, network, timetable)
     none => not can_repeat(network.dependencies, grid, period)
+      and not has_no_circuit(network.dependencies)
   }
 
   on_grid = rounded_network(network, grid)
   found = solver.timetable_at(on_grid, period)
   proof rivals_meet_rounded(network.dependencies, grid)
+  proof rounding_makes_no_circuit(network.dependencies, grid)
   proof if found is some(timetable) {
     earliest_is_on_the_grid(network.dependencies, grid, timetable)
     satisfies_as_listed(network.dependencies, grid, timetable)

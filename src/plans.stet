@@ -1,7 +1,9 @@
 // Works out all that a planner asked for, before it's put into words.
+import ./circuits { has_no_circuit }
 import ./days { Day, Hours }
 import ./grids { Grid, Limit }
 import ./network { Dependency, Network, max_added, max_total }
+import ./optimality { is_too_short }
 import ./solver { Solution, has_no_deadlock }
 import ./timetable { Timetable }
 
@@ -47,17 +49,72 @@ pub data Plan {
   day: Day?,              // There's none without hours, or without a timetable.
 }
 
-pub fn answer(network: Network, request: Request) -> Answer {
-  proved require network.is_valid(max_added)
-
-  match solver.solve(network) {
-    :impossible(circle) => :impossible(circle)
-    :workable(exact) => :workable(plan(network, exact, request))
+pub spec fn Answer.is_right_for(self, network: Network) -> Bool {
+  match self {
+    :impossible(circle) => solver.is_deadlock(network.dependencies, circle)
+    :workable(plan) => plan.is_right_for(network)
   }
 }
 
-fn plan(network: Network, take exact: Solution, request: Request) -> Plan {
+pub spec fn Plan.is_right_for(self, network: Network) -> Bool {
+  has_no_deadlock(network.dependencies)
+    and @exact.solves(network.dependencies)
+    and @exact.is_earliest_for(network)
+    and @has_right_limit(network.dependencies)
+    and @has_right_timetable(network)
+    and @has_right_day()
+}
+
+pub spec fn Plan.has_right_limit(self, dependencies: [Dependency]) -> Bool {
+  match @on_grid {
+    some(limit) => @request.grid == limit.grid and limit.is_right_for(dependencies)
+    none => @request.grid is none or has_no_circuit(dependencies)
+  }
+}
+
+pub spec fn Plan.has_right_timetable(self, network: Network) -> Bool {
+  if @request.grid is some(grid) {
+    period = @request.period else @on_grid?.period else 0
+    timetable = @timetable else return @request.period is not none
+      and not grids.can_repeat(network.dependencies, grid, period)
+    return timetable.repeats_every(period) and grids.is_best_on(grid, network, timetable)
+  }
+
+  period = @request.period else return @timetable == @exact.timetable
+  timetable = @timetable else return is_too_short(network.dependencies, period)
+  timetable.repeats_every(period) and solver.is_best_for(network, timetable)
+}
+
+pub spec fn Plan.has_right_day(self) -> Bool {
+  day = @day else return @request.hours is none or @timetable is none
+  @request.hours == day.hours and @timetable is some(timetable) and day.is_right_for(timetable)
+}
+
+pub fn answer(network: Network, request: Request) -> Answer {
+  proved require network.is_valid(max_added)
+
+  claim if succeeds { result.is_right_for(network) }
+  claim if succeeds and result is :workable(plan) { plan.request == request }
+  claim fails
+    == (request.hours is not none
+      and request.period is none
+      and has_no_circuit(network.dependencies))
+
+  match solver.solve(network) {
+    :impossible(circle) => :impossible(circle)
+    :workable(exact) => :workable(make_plan(network, exact, request))
+  }
+}
+
+fn make_plan(network: Network, take exact: Solution, request: Request) -> Plan {
   proved require network.is_valid(max_added), has_no_deadlock(network.dependencies)
+  proved require exact.solves(network.dependencies), exact.is_earliest_for(network)
+
+  claim if succeeds { result.request == request and result.is_right_for(network) }
+  claim fails
+    == (request.hours is not none
+      and request.period is none
+      and has_no_circuit(network.dependencies))
 
   on_grid = if request.grid is some(grid) { grids.limit(network, grid) } else { none }
   timetable = if request.grid is some(grid) {

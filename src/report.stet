@@ -1,7 +1,6 @@
 // Words an answer for the planner. Each section ends with a line break.
 import unicode { Align, format_table }
 import ./changes { Action, Change, Effect }
-import ./circuits { is_circuit }
 import ./days { Day, as_clock }
 import ./grids { Grid, Limit }
 import ./network { Count, Dependency, Flight, Network, max_added }
@@ -13,13 +12,7 @@ import ./timetable { Timetable }
 
 pub fn answer(network: Network, found: Answer, with_effects: Bool) -> Text {
   proved require network.is_valid(max_added)
-  proved require match found {
-    :impossible(circle) => solver.is_deadlock(network.dependencies, circle)
-    :workable(plan) => plan.exact.solves(network.dependencies)
-      and plan.exact.is_earliest_for(network)
-      and has_no_deadlock(network.dependencies)
-      and if plan.on_grid is some(limit) { is_circuit(network.dependencies, limit.critical) }
-  }
+  proved require found.is_right_for(network)
 
   match found {
     :impossible(circle) => impossible(network, circle)
@@ -54,9 +47,7 @@ fn impossible(network: Network, circle: [Dependency]) -> Text {
 }
 
 fn workable(network: Network, plan: Plan, with_effects: Bool) -> Text {
-  proved require network.is_valid(max_added), has_no_deadlock(network.dependencies)
-  proved require plan.exact.solves(network.dependencies)
-  proved require if plan.on_grid is some(limit) { is_circuit(network.dependencies, limit.critical) }
+  proved require network.is_valid(max_added), plan.is_right_for(network)
 
   var sections: List<Text> = [period_section(network, plan)]
   if plan.on_grid is some(limit) { sections.push(grid_section(network, limit)) }
@@ -135,6 +126,8 @@ fn slack_section(network: Network, timetable: Timetable) -> Text {
 }
 
 fn day_section(network: Network, timetable: Timetable, day: Day) -> Text {
+  proved require day.is_right_for(timetable)
+
   hours = "from {as_clock(day.hours.start)} to {as_clock(day.hours.end)}"
   if day.repetitions == 0 { return "Day: no repetition fits {hours}.\n" }
 

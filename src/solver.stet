@@ -77,7 +77,7 @@ pub fn timetable_at(network: Network, period: Count) -> Timetable? {
   claim terminates
   claim match result {
     some(timetable) => timetable.repeats_every(period) and is_best_for(network, timetable)
-    none => is_too_short(network.dependencies, period)
+    none => is_too_short(network.dependencies, period) and not has_no_circuit(network.dependencies)
   }
 
   :sorted(order) = waiting_order(network) else panic("the network is impossible")

@@ -302,3 +302,15 @@ proof fn a_circuit_needs_its_period(
     periods_are_in_order(grid, own, needed, greatest, period)
   }
 }
+
+proof fn rounding_makes_no_circuit(dependencies: [Dependency], grid: Grid) {
+  require can_round(dependencies)
+
+  claim if has_no_circuit(dependencies) { has_no_circuit(all_rounded(dependencies, grid)) }
+
+  prove every steps: List<Dependency> {
+    if is_circuit(all_rounded(dependencies, grid), steps) {
+      is_circuit(dependencies, steps.map(step => unrounded(dependencies, grid, step)))
+    }
+  }
+}
