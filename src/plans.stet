@@ -1,8 +1,9 @@
 // Works out all that a planner asked for, before it's put into words.
-import ./circuits { has_no_circuit }
+import graph
+import ./circuits { has_no_circuit, positions_around }
 import ./days { Day, Hours }
 import ./grids { Grid, Limit }
-import ./network { Dependency, Network, max_added, max_total }
+import ./network { Dependency, Network, links, max_added, max_total }
 import ./optimality { is_too_short }
 import ./solver { Solution, has_no_deadlock }
 import ./timetable { Timetable }
@@ -93,6 +94,8 @@ pub spec fn Plan.has_right_day(self) -> Bool {
 pub fn answer(network: Network, request: Request) -> Answer {
   proved require network.is_valid(max_added)
 
+  claim never panics except [links, positions_around, graph.Graph.checked]
+  claim terminates
   claim if succeeds { result.is_right_for(network) }
   claim if succeeds and result is :workable(plan) { plan.request == request }
   claim fails

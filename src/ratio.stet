@@ -24,7 +24,7 @@ pub spec fn Ratio.is_equal_to(self, other: Ratio) -> Bool {
 
 pub fn Ratio.in_lowest_terms(self) -> Ratio {
   claim never panics
-  claim @is_equal_to(result)
+  claim @is_equal_to(result), result.minutes <= @minutes
 
   divisor = @minutes.gcd(@repetitions)
   Ratio { minutes: @minutes / divisor, repetitions: @repetitions / divisor }

@@ -79,6 +79,7 @@ pub fn propose(dependencies: [Dependency], order: [Flight], wanted: Count? = non
   claim result.departures.size == order.size
   claim result.has_right_timetable(dependencies)
   claim if wanted is none or result.circuit is not none { result.has_right_circuit(dependencies) }
+  claim if wanted is none { result.period.minutes <= 4 * max_total }
   claim if wanted is some(minutes) {
     whole = Ratio { minutes, repetitions: 1 }
     if result.circuit is none { result.period == whole } else { result.period.exceeds(whole) }

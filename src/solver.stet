@@ -1,7 +1,9 @@
 // Solves a network. The search proposes an answer, and it's only returned once it has been checked.
 import graph
 import ./circuits { has_no_circuit, is_circuit, positions_around, steps_at }
-import ./network { Count, Dependency, Network, links, max_added, max_rounding, names_known_flights }
+import ./network {
+  Count, Dependency, Network, links, max_added, max_rounding, max_total, names_known_flights,
+}
 import ./optimality { is_earliest, is_too_short }
 import ./search
 import ./timetable { Timetable }
@@ -58,6 +60,7 @@ pub fn solve(network: Network) -> Outcome {
   claim terminates
   claim if result is :workable(solution) { solution.solves(network.dependencies) }
   claim if result is :workable(solution) { solution.is_earliest_for(network) }
+  claim if result is :workable(solution) { solution.timetable.period <= 4 * max_total }
   claim if result is :impossible(circle) { is_deadlock(network.dependencies, circle) }
   claim every circle: List<Dependency> {
     if is_deadlock(network.dependencies, circle) { result is :impossible(_) }
@@ -110,6 +113,7 @@ fn checked(network: Network, take proposal: search.Proposal) -> Solution {
   claim never panics except [links, positions_around, graph.Graph.checked]
   claim result.solves(network.dependencies)
   claim result.is_earliest_for(network)
+  claim result.timetable.period == (old proposal).period.minutes
 
   timetable = Timetable {
     ticks_per_minute: proposal.period.repetitions,
