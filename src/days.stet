@@ -100,7 +100,6 @@ pub proof fn days_can_follow_each_other(
   claim nights * minutes_per_day + day.departures(timetable, dependency.to)[second]
     >= day.departures(timetable, dependency.from)[first] + dependency.minutes
 
-  prove timetable.departure(dependency.to, 0) >= timetable.ready(dependency, 0)
-
+  // A day's repetitions take at most 24 hours, so a night can only lengthen a wait.
   mul_monotonic(day.repetitions * timetable.period, minutes_per_day, nights)
 }

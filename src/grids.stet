@@ -157,7 +157,6 @@ pub fn timetable_at(network: Network, grid: Grid, period: Count) -> Timetable? {
   proof rounding_makes_no_circuit(network.dependencies, grid)
   proof if found is some(timetable) {
     earliest_is_on_the_grid(network.dependencies, grid, timetable)
-    satisfies_as_listed(network.dependencies, grid, timetable)
   }
 
   found

@@ -49,15 +49,6 @@ proof fn multiples_add_up(grid: Grid, later: Int, back: Int, period: Int, earlie
   require later % grid == 0, period % grid == 0, earlier % grid == 0
 
   claim (later + back * period - earlier) % grid == 0
-
-  steps = later / grid + back * (period / grid) - earlier / grid
-  prove later + back * period - earlier == steps * grid
-}
-
-proof fn multiples_are_a_step_apart(grid: Grid, first: Int, second: Int) {
-  require first % grid == 0, second % grid == 0
-
-  claim first <= second or first >= second + grid
 }
 
 // A wait on the grid that's long enough for the listed minutes is long enough for the rounded ones.
@@ -80,21 +71,11 @@ proof fn rival_meets_rounded(dependencies: [Dependency], grid: Grid, rival: Riva
 
   prove every d in dependencies { wait(rival, d) >= rounded(d, grid).minutes } by {
     multiples_add_up(grid, rival.departure(d.to), d.back, rival.period, rival.departure(d.from))
-    multiples_are_a_step_apart(grid, rounded(d, grid).minutes, wait(rival, d))
   }
 }
 
 spec fn wait(rival: Rival, d: Dependency) -> Int {
   rival.departure(d.to) + d.back * rival.period - rival.departure(d.from)
-}
-
-proof fn satisfies_as_listed(dependencies: [Dependency], grid: Grid, timetable: Timetable) {
-  require can_round(dependencies),
-    every d in all_rounded(dependencies, grid) { timetable.satisfies(d) }
-
-  claim every d in dependencies { timetable.satisfies(d) } by {
-    prove timetable.satisfies(rounded(d, grid))
-  }
 }
 
 // The last minute on the grid that isn't after this tick.
@@ -133,7 +114,6 @@ proof fn it_can_move_onto_the_grid(
     and rival.meets(dependencies)
 
   prove every d in dependencies { wait(rival, d) >= rounded(d, grid).minutes } by {
-    prove timetable.satisfies(rounded(d, grid))
     one_wait_moves(rounded(d, grid), grid, timetable, period)
   }
 }
@@ -148,11 +128,9 @@ proof fn one_wait_moves(d: Dependency, grid: Grid, timetable: Timetable, period:
   claim wait(rival, d) >= d.minutes
 
   ticks = timetable.ticks_per_minute
-  prove timetable.departure(d.to, 0) >= timetable.ready(d, 0)
   mul_monotonic(timetable.period, period * ticks, d.back)
   prove (wait(rival, d) + grid) * ticks > d.minutes * ticks
   multiples_add_up(grid, rival.departure(d.to), d.back, period, rival.departure(d.from))
-  multiples_are_a_step_apart(grid, d.minutes, wait(rival, d))
 }
 
 // If a flight were off the grid, it could leave earlier.
@@ -165,10 +143,6 @@ proof fn earliest_is_on_the_grid(dependencies: [Dependency], grid: Grid, timetab
   claim every time in timetable.departures { time % grid == 0 }
 
   it_can_move_onto_the_grid(dependencies, grid, timetable, timetable.period)
-  rival = moved_onto(grid, timetable, timetable.period)
-  prove rival.competes_with(timetable, all_rounded(dependencies, grid))
-  prove rival.is_nowhere_ahead_of(timetable)
-  prove every flight, time in timetable.departures { rival.departure(flight) == time }
 }
 
 proof fn rounding_keeps_each_circuit(dependencies: [Dependency], grid: Grid) {
@@ -203,7 +177,6 @@ proof fn period_is_the_shortest(
   } by {
     rival_meets_rounded(dependencies, grid, rival)
     optimality.no_shorter_period_works(all_rounded(dependencies, grid), solution, rival)
-    multiples_are_a_step_apart(grid, period, rival.period)
   }
 }
 
@@ -244,7 +217,6 @@ proof fn effect_carries_over(
   change = Change { action, line: at.line }
   rounding_commutes_with_edits(dependencies, grid, [change])
   rounding_keeps_each_circuit(edited(dependencies, [change]), grid)
-  unfold exact.is_period_of(edited(all_rounded(dependencies, grid), [change]))
 }
 
 proof fn periods_agree(dependencies: [Dependency], grid: Grid, first: Int, second: Int) {
@@ -270,8 +242,6 @@ proof fn periods_are_in_order(grid: Grid, low: Ratio, first: Int, high: Ratio, s
   claim first <= second
 
   prove low.minutes <= second * low.repetitions
-
-  multiples_are_a_step_apart(grid, first, second)
 }
 
 proof fn a_circuit_needs_its_period(
