@@ -48,6 +48,7 @@ For `--grid`, `--period` and `--day`:
 - A mistake in these options is reported before the list is read, so even if the network is
   impossible. Only `--day` with no `--period` for a network with no circuit is found later, once
   `--add-aircraft` and `--drop` have been applied.
+- If one of them is given twice, its last value is used.
 - The limit of 10^18 is on MINUTES as listed. Rounding may take a total or a period past it.
 - With `--grid` alone, a network with no circuit gets the earliest grid timetable at a period of 0,
   and its slack is measured there. That's the sense in which rule 9 holds for it.

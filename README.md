@@ -7,6 +7,7 @@ an aircraft or dropping a connection.
     stet build -o tmp/timetable
     tmp/timetable examples/shuttles.txt
     tmp/timetable examples/shuttles.txt --add-aircraft 6 --drop 9
+    tmp/timetable examples/shuttles.txt --grid 5 --day 06:00-22:00
 
 ## The list
 Write a line for each dependency, in a file or on standard input. It says that flight TO leaves at
@@ -85,17 +86,73 @@ would be left to limit the period.
 |-|-|
 | `--add-aircraft LINE` | Puts a spare aircraft at that connection, which adds 1 to its BACK |
 | `--drop LINE` | Leaves that connection out |
+| `--grid G` | Makes every departure and the period a multiple of G minutes, from 1 to 1440 |
+| `--period P` | Repeats every P minutes, from 1 to 10^18 |
+| `--day 06:00-22:00` | Lists each flight's clock times between those two |
 | `--no-what-if` | Skips the last table |
 
-The first two can be repeated and mixed. They give the whole report for the changed network.
+All of them can be mixed. The first two can be repeated, and apply first. They give the whole report
+for the changed network.
 
 The exit code is 0 for a timetable, 1 if flights wait on each other in a circle within one
-repetition (the circle is printed), 2 for a mistake in the list or the options, and 3 if output was
-lost. If its reader goes away, as with `| head`, it ends quietly with 141.
+repetition (the circle is printed), 2 for a mistake in the list or the options, 3 if output was
+lost, and 4 if the chosen period is too short or no repetition fits in the day. If its reader goes
+away, as with `| head`, it ends quietly with 141.
+
+## A timetable to publish
+With `--grid` or `--period`, times are whole minutes, and each flight leaves as early as it can from
+minute 0. Slack is measured in the printed timetable, against MINUTES as listed.
+
+### On a grid
+The exact period and its circuit still come first. `--grid 5` then adds the shortest period, 5 or
+more, at which a timetable on the grid exists, and the timetable uses that one:
+
+    Shortest period on a 5-minute grid: 145 minutes (2:25)
+
+    Critical circuit on the grid: 285 minutes over 2 repetitions
+    Line  Kind      From     To       Minutes  Back  Rounded
+       5  aircraft  BOM-BLR  BLR-BOM      140     0  140
+       6  aircraft  BLR-BOM  BOM-BLR      145     2  145
+
+This circuit has the greatest ratio when each MINUTES is rounded up to the grid. It may differ from
+the exact period's circuit, and may need more than that period rounded up. The what-if table shows
+its lines. That table's figures, and the period in the "As listed" line, are then on the grid too.
+
+### At a chosen period
+With `--period 150`, the timetable repeats every 150 minutes. P must be a multiple of any G.
+
+    Chosen period: 150 minutes (2:30)
+
+If P is below the shortest period, on the grid if there is one, that line ends "is too short."
+There's then no timetable, slack or day. The what-if table is still there, and its figures are
+always shortest periods.
+
+### For a day
+`--day` needs `--grid` or `--period`. Both times are HH:MM, from 00:00 to 23:59, and the end is
+later than the start. The start, in minutes from midnight, must be a multiple of any G. With
+`--grid 5 --day 06:00-22:00`, this comes after the slack:
+
+    Day: 6 repetitions from 06:00 to 22:00
+    Flight   Departures
+    DEL-BOM  06:00 08:25 10:50 13:15 15:40 18:05
+    BOM-BLR  06:45 09:10 11:35 14:00 16:25 18:50
+    BLR-BOM  09:05 11:30 13:55 16:20 18:45 21:10
+    BOM-DEL  09:20 11:45 14:10 16:35 19:00 21:25
+
+Minute 0 of the first repetition is the start. Only whole repetitions are flown, as many as have
+every departure at or before the end. The same day is flown every day, so its repetitions times the
+period may not exceed 24 hours. If none fits, one line says so in place of the list.
+
+### With no circuit
+Such a network has no shortest period, even on a grid. With `--grid` alone, its timetable works at
+any period, and `--day` is refused for want of `--period`. With `--period`, the report opens with
+"No circuit limits the period." An impossible network is reported as it is without these options.
 
 ## Speed
-On four cores, a random network of 2,500 flights and 25,000 dependencies takes 0.1 s. Without the
-last table, a million random dependencies take 3 to 4 s and about 600 MB.
+On four cores, a random network of 2,500 flights and 25,000 dependencies takes 0.1 to 0.2 s, with
+or without `--grid`, `--period` and `--day`. Without the last table, a million random dependencies
+take 3 to 4 s and about 600 MB. A very full day takes longer to write: 30,000 flights that each
+leave every minute make a report of over 200 MB, in 1.5 s.
 
 Long chains of connections that reach back can be far slower, depending on their times and their
 order in the list. The search can grow with the square of a chain's length. The last table searches
@@ -115,38 +172,52 @@ it's put into words. Between those, it's **proved** that:
   Its flights are then exactly the declared ones. A name that's called undeclared is the first such
   one, FROM before TO.
 - The timetable satisfies every dependency in every repetition, and would at any longer period. Each
-  slack is exactly the time to spare.
-- Every flight has a time, none is before minute 0, and no other such timetable at that period lets
-  any flight leave earlier.
-- The critical circuit is a circuit of the listed dependencies, and the period equals its ratio. If
-  none is given, the network has no circuit.
+  slack is exactly the time to spare. That holds on a grid and at a chosen period too.
+- Every flight has a time, none is before minute 0, and no other such timetable at that period, on
+  the same grid if there is one, lets any flight leave earlier.
+- The critical circuit is a circuit of the listed dependencies, and the exact period equals its
+  ratio. If none is given, the network has no circuit.
 - No circuit has a greater ratio, and no timetable works at a shorter period.
 - A network is called impossible exactly when it has a circle within one repetition, and the circle
   that's given is one.
-- The search for the period always ends, without overflow, in such an answer. That holds for every
-  list that's accepted, with any aircraft added or connections dropped.
+- On a grid, every departure and the period are multiples of G. Some timetable on the grid works at
+  the period that's called shortest, and none does at a shorter one of G or more. The grid's circuit
+  is a listed one, and none has a greater ratio once the minutes are rounded up.
+- The timetable has the chosen period, or else the shortest. A chosen period is called too short
+  only if no timetable works at it, on the grid if there is one.
+- The day has as many whole repetitions as leave by its end and take at most 24 hours. Each clock
+  time is the start plus the flight's time in that repetition. Flown day after day, those times
+  satisfy every dependency, across the night too.
+- The search for the periods, the timetable and the day's repetitions always ends, without overflow,
+  in such an answer. That holds for every list that's accepted, with any aircraft added or
+  connections dropped. The one refusal is of a day with no chosen period and no circuit.
 - The requested changes take out just the dropped lines, add 1 to BACK for each added aircraft, and
   keep every flight. They're refused exactly when one names a line with no connection, or adds an
   aircraft to crew or passengers. The answer that's reported is for the list with those changes.
 - Each what-if figure is the period of the list with that one edit, even where one figure is shared
-  along an unbranched stretch.
+  along an unbranched stretch. On a grid, it's that list's shortest period on the grid.
 - No change or set of changes lengthens the period, and one change off the critical circuit leaves
-  it as it is.
+  it as it is. The same goes for the period on a grid, and the grid's circuit.
 
 One step is **checked on every run**, and not proved to succeed. A library puts the flights in order
 or finds a circle among them. If it reported a false circle, failed its own check on the graph, or
 was given more than 2^30 flights or dependencies, the program would stop before printing anything.
-Each timetable and critical circuit is checked again too, though those checks are proved to pass.
+Each timetable and critical circuit is checked again too, on a grid against the rounded minutes,
+though those checks are proved to pass.
 Nothing is proved about time or memory.
 
 These are **only tested**:
-- Reading the list's lines and the options. It's proved only that an accepted list keeps its limits.
+- Reading the list's lines and the options, and refusing options that don't go together. It's proved
+  only that an accepted list keeps its limits.
 - Which names are the same flight, so that each is in the timetable once, and which spelling is shown.
 - That changing a dash, or declaring every flight, changes no period, time, slack or what-if figure.
 - Writing the answer out as text, and the exit codes. That includes which lines the what-if table
-  shows, which column a figure goes in, and the "As listed" line above a changed network's report.
+  shows, whether its figures are the grid's, which column a figure goes in, and the "As listed" line
+  above a changed network's report.
+- That rounding a what-if figure up to the grid doesn't overflow.
 - That a circuit is shown from its first line, and takes no line twice.
 
-The tests use examples, a model that tries every circuit, and test/audit.py, which audits the built
-program's reports with exact fractions. The audit meets workable and impossible networks, those with
-no circuit, both kinds of change, and lists with comments, blank lines and declarations.
+The tests use examples, a model that tries every circuit and every period on a grid, and
+test/audit.py, which audits the built program's reports with exact fractions. The audit meets
+workable and impossible networks, those with no circuit, both kinds of change, every mix of grid,
+period and day, and lists with comments, blank lines and declarations.

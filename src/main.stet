@@ -17,13 +17,19 @@ import ./report
 //
 // To catch mistyped names, say which flights there are, on any lines: declare NAME...
 // If a list declares any flight, each FROM and TO must be declared.
+//
+// For a timetable to publish, use --grid, --period and --day, in any mix with the other options.
+// P, and the day's start in minutes from midnight, must be multiples of any G.
+// The day has as many whole repetitions as leave by its end, and take at most 24 hours.
+// It needs --grid or --period, and needs --period if no circuit limits the period.
+// The exit code is 4 if P is too short, or if no repetition fits in the day.
 data Options {
   file: cli.FileOrDash?,
   add_aircraft: List<Size>,  // add an aircraft at the connection on this line of the list
   drop: List<Size>,          // leave out the connection on this line of the list
-  grid: Grid?,               // make each departure and the period a multiple of G minutes
-  period: ChosenPeriod?,     // repeat every P minutes, or exit with 4 if that's too short
-  day: Hours?,               // list the clock times in these hours, with --grid or --period
+  grid: Grid?,               // keep departures and the period to multiples of G minutes
+  period: ChosenPeriod?,     // repeat every P minutes, in place of the shortest period
+  day: Hours?,               // list each flight's clock times, as for 06:00-22:00
   no_what_if: Bool,          // skip the table of single changes, which is the slow part
 }
 

@@ -863,6 +863,11 @@ test "the help describes the list" with scenarios {
   })
 }
 
+test "the help describes a timetable to publish" with scenarios {
+  words = each("--grid G", "--period P", "--day HH:MM-HH:MM", "exit code is 4")
+  with_tool(() => { expect run_command("--help").stdout.contains(words) })
+}
+
 test "a reader that goes away ends the tool with 141" with scenarios {
   with_tool(() => {
     process = start_command("shuttle")
