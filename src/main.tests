@@ -623,6 +623,18 @@ test "as listed, a network with no period says nothing of the grid" with scenari
   })
 }
 
+test "declarations don't change which circuit is shown when rounding makes a tie" with scenarios {
+  tied = "aircraft a b 56 1\naircraft b a 60 1\ncrew b c 57 1\ncrew c b 58 1\ncrew c c 59 1\n"
+  names = each("a b c", "a c b", "b a c", "b c a", "c a b", "c b a")
+  with_tool(() => {
+    plain = run_command("--grid 5", input: tied).stdout
+    declared = run_command("--grid 5", input: "{tied}declare {names}").stdout
+    expect plain.contains("5-minute grid: 60 minutes") and plain.contains("What if")
+    expect declared.cut_text("Timetable").0 == plain.cut_text("Timetable").0
+    expect declared.cut_text("Slack:").1 == plain.cut_text("Slack:").1
+  })
+}
+
 test "a bad grid is refused by name, and so is a period that's off it" with scenarios {
   value = each("", "0", "-5", "2.5", "5m", "1441")
   with_tool(() => {
