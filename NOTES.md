@@ -1,7 +1,14 @@
 # Notes
 
 ## Open questions
-None.
+- **What should happen when a slot can't be kept?** The ticket doesn't say. A slot may come before
+  its flight can be ready, counting from minute 0 or from another slot. Any timetable would then
+  break rule 1 or rule 12, so for now it's treated like a period that's too short: there's no
+  timetable, slack or day, and the exit code is 4. The report lists each such slot, with the
+  earliest that its flight could leave. The period is never lengthened to make slots fit.
+- **Should `--grid` alone pick a period for slots, if there's no circuit?** For now it doesn't. That
+  timetable is for any period, so slots are tried at a period of 0. If they can't be kept there,
+  the report says to try `--period`.
 
 ## Rules that must always hold
 Rules 2 and 3 mean the exact period, which is the report's "Shortest period" with any options. In
@@ -21,10 +28,11 @@ rules 6 and 8, the period is the exact one, and also the shortest on the grid if
 8. Changing the kind of a dash in a name, or declaring all of my flights, never changes the period,
    a flight's time, a slack or a what-if figure.
 9. A timetable on a grid or at a chosen period satisfies every dependency in every repetition, and
-   no flight in it could leave earlier.
+   no flight without a slot could leave earlier, given the slots.
 10. No timetable on the grid has a shorter period than I'm told, and my period is called too short
     only if no such timetable works at it.
 11. Flown day after day, the day's departures satisfy every dependency, across the night too.
+12. In any timetable that I'm shown, a flight with a slot leaves exactly at its slot.
 
 ## Other rules
 The owner has settled these:
@@ -58,6 +66,12 @@ For `--grid`, `--period` and `--day`:
   last one of the day before.
 - A period of more than 24 hours fits no repetition in a day.
 - A report whose day has no repetition still has its what-if table.
+
+For `--slot`:
+- A bad value, a slot that's off the grid, or a slot with no `--grid` or `--period` is reported before
+  the list is read. An unknown flight, or two slots for one, comes after any mistake in the list.
+- MINUTE is digits alone, with no sign. FLIGHT may start with a dash, and space around it is ignored.
+- A slot isn't folded into one period. At a period of 120, leaving at 180 doesn't keep a slot at 60.
 
 For every list:
 - A flight is printed as the list first spells it, and flights that leave together come in the order
