@@ -9,6 +9,7 @@ import ./circuits { has_no_circuit, is_circuit }
 import ./network { Count, Dependency, Network, is_in_line_order, max_added, max_grid, max_rounding }
 import ./optimality { Rival, excess, is_earliest, is_greatest_ratio, is_too_short }
 import ./ratio { Positive, Ratio, ordered_through }
+import ./slots { Slots }
 import ./solver { Solution, has_no_deadlock, is_deadlock }
 import ./timetable { Timetable }
 
@@ -33,14 +34,16 @@ pub spec fn is_shortest_on(grid: Grid, dependencies: [Dependency], period: Int) 
     and every shorter in grid..period { not can_repeat(dependencies, grid, shorter) }
 }
 
-// It's on the grid and works, every flight has a time, and none could leave earlier on the grid.
-pub spec fn is_best_on(grid: Grid, network: Network, timetable: Timetable) -> Bool {
+// It's on the grid and works, every flight has a time, and none could leave earlier on the grid,
+// unless some flight left before its slot.
+pub spec fn is_best_on(grid: Grid, network: Network, slots: Slots, timetable: Timetable) -> Bool {
   timetable.departures.size == network.flights.size
+    and timetable.waits_for(slots)
     and timetable.period % grid == 0
     and every time in timetable.departures { time >= 0 and time % grid == 0 }
     and every dependency in network.dependencies { timetable.satisfies(dependency) }
     and every rival: Rival {
-      if is_on(grid, rival) and rival.competes_with(timetable, network.dependencies) {
+      if is_on(grid, rival) and rival.competes_with(timetable, network.dependencies, slots) {
         rival.is_nowhere_ahead_of(timetable)
       }
     }
@@ -140,23 +143,30 @@ fn on_line(dependencies: [Dependency], line: Size) -> Dependency {
   dependencies[dependencies.partition_point(d => d.line < line)]
 }
 
-// The earliest timetable on the grid at this period, or none if that's too short.
-pub fn timetable_at(network: Network, grid: Grid, period: Count) -> Timetable? {
+// The earliest timetable on the grid at this period, or none if that's too short. No flight leaves
+// before its slot, but one that isn't ready by then leaves after it.
+pub fn timetable_at(
+  network: Network,
+  grid: Grid,
+  period: Count,
+  slots: Slots = Map(),
+) -> Timetable? {
   proved require network.is_valid(max_added), has_no_deadlock(network.dependencies)
-  proved require period % grid == 0
+  proved require period % grid == 0, every _, minute in slots { minute % grid == 0 }
 
   claim match result {
-    some(timetable) => timetable.repeats_every(period) and is_best_on(grid, network, timetable)
+    some(timetable) =>
+      timetable.repeats_every(period) and is_best_on(grid, network, slots, timetable)
     none => not can_repeat(network.dependencies, grid, period)
       and not has_no_circuit(network.dependencies)
   }
 
   on_grid = rounded_network(network, grid)
-  found = solver.timetable_at(on_grid, period)
+  found = solver.timetable_at(on_grid, period, slots)
   proof rivals_meet_rounded(network.dependencies, grid)
   proof rounding_makes_no_circuit(network.dependencies, grid)
   proof if found is some(timetable) {
-    earliest_is_on_the_grid(network.dependencies, grid, timetable)
+    earliest_is_on_the_grid(network.dependencies, grid, slots, timetable)
   }
 
   found

@@ -1,5 +1,5 @@
 import ./model
-import ./samples { FineGrid, Links, workable_network_of }
+import ./samples { FineGrid, Links, SlotSteps, slots_of, workable_network_of }
 
 test "the shortest period is the first that the model can meet" (sample: Links, grid: FineGrid) {
   network = workable_network_of(sample)
@@ -25,6 +25,15 @@ test "at each period, the timetable is the model's" (sample: Links, grid: FineGr
     })
 
     expect timetable_at(network, grid, period) == expected
+  }
+}
+
+test "from slots, the timetable is the model's" (sample: Links, grid: FineGrid, given: SlotSteps) {
+  (network, slots) = (workable_network_of(sample), slots_of(given, grid))
+  for steps in 0..(model.shortest_on_grid(network, grid) else 0) / grid + 4 {
+    found = timetable_at(network, grid, steps * grid, slots)
+    expect found.map(timetable => timetable.departures.map(time => Int(time)))
+      == model.earliest_on_grid(network, grid, steps * grid, slots)
   }
 }
 

@@ -1,6 +1,7 @@
 // A slow model, written from the words of SPEC.md and README.md. It calls none of the program's
 // code.
 import ./network { Dependency, Network }
+import ./slots { Slots }
 
 // Every circuit that visits no flight twice, once from each of its steps.
 pub fn all_circuits(network: Network) -> List<List<Dependency>> {
@@ -46,11 +47,17 @@ pub fn earliest_departures(network: Network, minutes: Int, repetitions: Int) -> 
   }
 }
 
-// Starts every flight at 0, and delays flights by a step of the grid until none leaves too soon.
-// Nothing is rounded. It's none if flights keep delaying each other.
-pub fn earliest_on_grid(network: Network, grid: Int, period: Int) -> List<Int>? {
-  latest = network.dependencies.sum(d => d.minutes + grid)
+// Starts every flight at its slot or at 0, and delays flights by a step of the grid until none
+// leaves too soon. Nothing is rounded. It's none if flights keep delaying each other.
+pub fn earliest_on_grid(
+  network: Network,
+  grid: Int,
+  period: Int,
+  slots: Slots = Map(),
+) -> List<Int>? {
   var times = List.filled(network.flights.size, 0)
+  for flight, minute in slots { times[flight] = minute }
+  latest = times.sum() + network.dependencies.sum(d => d.minutes + grid)
   loop {
     late = network.dependencies.first_where(
       d => times[d.to] < times[d.from] - d.back * period + d.minutes

@@ -3,6 +3,7 @@ import ./changes { Change, Effect, apply, edited, has_room, only_eases }
 import ./circuits { is_chain, is_circuit }
 import ./network { Dependency, Network }
 import ./ratio { Ratio, ordered_through }
+import ./slots { Slots }
 import ./solver { Solution }
 import ./timetable { Timetable }
 
@@ -18,9 +19,19 @@ pub spec fn Rival.meets(self, dependencies: [Dependency]) -> Bool {
   }
 }
 
-// It works at the same period, and has no flight before minute 0.
-pub spec fn Rival.competes_with(self, timetable: Timetable, dependencies: [Dependency]) -> Bool {
+pub spec fn Rival.waits_for(self, slots: Slots) -> Bool {
+  every flight, minute in slots { @departure(flight) >= minute * @ticks_per_minute }
+}
+
+// It works at the same period, and has no flight before minute 0 or before its slot.
+pub spec fn Rival.competes_with(
+  self,
+  timetable: Timetable,
+  dependencies: [Dependency],
+  slots: Slots,
+) -> Bool {
   @meets(dependencies)
+    and @waits_for(slots)
     and @period * timetable.ticks_per_minute == timetable.period * @ticks_per_minute
     and every time in @departures { time >= 0 }
 }
@@ -31,11 +42,15 @@ pub spec fn Rival.is_nowhere_ahead_of(self, timetable: Timetable) -> Bool {
   }
 }
 
-// Each flight leaves as early as it can from minute 0.
-pub spec fn is_earliest(dependencies: [Dependency], timetable: Timetable) -> Bool {
-  every time in timetable.departures { time >= 0 } and every rival: Rival {
-    if rival.competes_with(timetable, dependencies) { rival.is_nowhere_ahead_of(timetable) }
-  }
+// Each flight leaves as early as it can, from its slot or else from minute 0.
+pub spec fn is_earliest(dependencies: [Dependency], slots: Slots, timetable: Timetable) -> Bool {
+  every time in timetable.departures { time >= 0 }
+    and timetable.waits_for(slots)
+    and every rival: Rival {
+      if rival.competes_with(timetable, dependencies, slots) {
+        rival.is_nowhere_ahead_of(timetable)
+      }
+    }
 }
 
 pub proof fn no_shorter_period_works(dependencies: [Dependency], solution: Solution, rival: Rival) {

@@ -78,12 +78,12 @@ pub spec fn Plan.has_right_timetable(self, network: Network) -> Bool {
     period = @request.period else @on_grid?.period else 0
     timetable = @timetable else return @request.period is not none
       and not grids.can_repeat(network.dependencies, grid, period)
-    return timetable.repeats_every(period) and grids.is_best_on(grid, network, timetable)
+    return timetable.repeats_every(period) and grids.is_best_on(grid, network, Map(), timetable)
   }
 
   period = @request.period else return @timetable == @exact.timetable
   timetable = @timetable else return is_too_short(network.dependencies, period)
-  timetable.repeats_every(period) and solver.is_best_for(network, timetable)
+  timetable.repeats_every(period) and solver.is_best_for(network, Map(), timetable)
 }
 
 pub spec fn Plan.has_right_day(self) -> Bool {

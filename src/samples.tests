@@ -2,6 +2,7 @@
 import random
 import ./model
 import ./network { Dependency, Kind, Network }
+import ./slots { Slots }
 
 // With few flights and small numbers, generated circuits often overlap and tie.
 pub type FewFlights = Int where 0 <= it <= 4
@@ -19,6 +20,15 @@ pub fn network_of(links: [Link]) -> Network {
   })
 
   Network { flights: ["a", "b", "c", "d", "e"], dependencies }
+}
+
+// Some flights' slots, in steps of a grid.
+pub type SlotSteps = Map<FewFlights, FewMinutes>
+
+pub fn slots_of(steps: SlotSteps, grid: FineGrid) -> Slots {
+  var slots: Slots = Map()
+  for flight, count in steps { slots[flight] = count * grid }
+  slots
 }
 
 pub fn lines_of(dependencies: [Dependency]) -> List<Int> { dependencies.map(d => Int(d.line)) }

@@ -1,9 +1,9 @@
 // Finds the circuit with the greatest ratio, by the parametric method of Young, Tarjan and Orlin.
 //
 // Start with a period so long that no repetition waits for an earlier one, and let each flight
-// leave as early as it can. Then shorten the period. Whenever a dependency runs out of slack, it
-// becomes the one that holds up its flight. Once those dependencies close a circuit, the period
-// can't get any shorter.
+// leave as early as it can, from its slot or else from minute 0. Then shorten the period. Whenever
+// a dependency runs out of slack, it becomes the one that holds up its flight. Once those
+// dependencies close a circuit, the period can't get any shorter.
 //
 // Each such change makes some flights' chains reach further back, and none less far, so it ends.
 part proofs/search_answer, proofs/search_state
@@ -16,6 +16,7 @@ import ./circuits {
 import ./network { Count, Dependency, Flight, max_total, names_known_flights }
 import ./optimality { Rival, is_earliest }
 import ./ratio { Ratio }
+import ./slots { SlotMinute, Slots, max_slot, start_of }
 import ./timetable { Timetable }
 
 pub data Proposal {
@@ -24,11 +25,12 @@ pub data Proposal {
   circuit: List<Size>?,    // Positions in the list of dependencies.
 }
 
-// This leaves room for added aircraft and for rounding, and four times as much fits in an Int.
+// This leaves room for added aircraft, rounding and a slot, and four times as much fits in an Int.
 const max_chain = 2 * max_total
 
 pub spec fn totals_fit(dependencies: [Dependency]) -> Bool {
-  dependencies.sum(d => d.minutes) <= max_chain and dependencies.sum(d => d.back) <= max_chain
+  dependencies.sum(d => d.minutes) + max_slot <= max_chain
+    and dependencies.sum(d => d.back) <= max_chain
 }
 
 // Each flight comes after those that it waits for within its own repetition.
@@ -48,9 +50,9 @@ pub spec fn Proposal.timetable(self) -> Timetable {
   }
 }
 
-pub spec fn Proposal.has_right_timetable(self, dependencies: [Dependency]) -> Bool {
+pub spec fn Proposal.has_right_timetable(self, dependencies: [Dependency], slots: Slots) -> Bool {
   every d in dependencies { @timetable().satisfies(d) }
-    and is_earliest(dependencies, @timetable())
+    and is_earliest(dependencies, slots, @timetable())
     and @timetable().has_room_for_slack()
 }
 
@@ -71,13 +73,18 @@ pub spec fn has_ratio(steps: [Dependency], period: Ratio) -> Bool {
 const no_period = Ratio { minutes: 0, repetitions: 1 }
 
 // If a period is wanted, the search stops there, unless a circuit stops it at a longer one.
-pub fn propose(dependencies: [Dependency], order: [Flight], wanted: Count? = none) -> Proposal {
+pub fn propose(
+  dependencies: [Dependency],
+  order: [Flight],
+  wanted: Count? = none,
+  slots: Slots = Map(),
+) -> Proposal {
   proved require totals_fit(dependencies), is_waiting_order(dependencies, order)
 
   claim never panics
   claim terminates
   claim result.departures.size == order.size
-  claim result.has_right_timetable(dependencies)
+  claim result.has_right_timetable(dependencies, slots)
   claim if wanted is none or result.circuit is not none { result.has_right_circuit(dependencies) }
   claim if wanted is none { result.period.minutes <= 4 * max_total }
   claim if wanted is some(minutes) {
@@ -86,7 +93,7 @@ pub fn propose(dependencies: [Dependency], order: [Flight], wanted: Count? = non
   }
 
   last_period = Ratio { minutes: wanted else 0, repetitions: 1 }
-  var search = Search(dependencies, order)
+  var search = Search(dependencies, order, slots)
   spec var reached = starting_period()
   while search.agenda.first() is some(next) {
     invariant search.is_consistent() and search.works_at(reached)
@@ -117,8 +124,8 @@ pub fn propose(dependencies: [Dependency], order: [Flight], wanted: Count? = non
   search.proposal(last_period, none)
 }
 
-// The totals along the chain of dependencies that holds up a flight. At a period p, that flight
-// leaves at `minutes - back * p`.
+// The totals along the chain of dependencies that holds up a flight, counting from any slot that it
+// starts at. At a period p, that flight leaves at `minutes - back * p`.
 data Chain { minutes: Int, back: Int }
 
 fn Chain.followed_by(self, dependency: Dependency) -> Chain {
@@ -127,6 +134,7 @@ fn Chain.followed_by(self, dependency: Dependency) -> Chain {
 
 type Search {
   dependencies: [Dependency],
+  slots: read Slots,
   leaving: Groups,
   arriving: Groups,
   holders: List<Size?>,  // For each flight, the position of the dependency that holds it up.
@@ -141,20 +149,26 @@ type Search {
   claim lists_leaving(@leaving, @dependencies), lists_arriving(@arriving, @dependencies)
   claim is_forest(@dependencies, @holders, @ranks)
 
-fn Search.new(dependencies: [Dependency], order: [Flight]) -> Search {
+fn Search.new(dependencies: [Dependency], order: [Flight], slots: Slots) -> Search {
   proved require totals_fit(dependencies), is_waiting_order(dependencies, order)
 
   claim never panics
-  claim result.dependencies == dependencies and result.chains.size == order.size
+  claim result.dependencies == dependencies
+    and result.slots == slots
+    and result.chains.size == order.size
   claim result.is_consistent() and result.works_at(starting_period())
 
   Adjacency { leaving, arriving } = Adjacency(order.size, dependencies)
   var search = Search {
     dependencies,
+    slots,
     leaving,
     arriving,
     holders: List.filled(order.size, none),
-    chains: List.filled(order.size, Chain { minutes: 0, back: 0 }),
+    chains: List.filled_by(order.size, flight => Chain {
+      minutes: start_of(flight, slots),
+      back: 0,
+    }),
     agenda: Agenda(dependencies.size),
     ranks: proof_only(ranks_in(order)),
   }
@@ -366,7 +380,7 @@ fn Search.proposal(self, period: Ratio, take circuit: List<Size>?) -> Proposal {
   claim never panics
   claim result.period == period and result.circuit == circuit
   claim result.departures.size == @chains.size
-  claim result.has_right_timetable(@dependencies) by {
+  claim result.has_right_timetable(@dependencies, @slots) by {
     gives_the_earliest_timetable(self, result.timetable())
   }
 

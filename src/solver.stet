@@ -6,6 +6,7 @@ import ./network {
 }
 import ./optimality { is_earliest, is_too_short }
 import ./search
+import ./slots { Slots }
 import ./timetable { Timetable }
 
 pub type Outcome =
@@ -34,13 +35,14 @@ pub spec fn Solution.solves(self, dependencies: [Dependency]) -> Bool {
 // Every flight has a time, even one with no connections, and none could leave earlier.
 pub spec fn Solution.is_earliest_for(self, network: Network) -> Bool {
   @timetable.departures.size == network.flights.size
-    and is_earliest(network.dependencies, @timetable)
+    and is_earliest(network.dependencies, Map(), @timetable)
 }
 
-// It works, every flight has a time, and none could leave earlier at that period.
-pub spec fn is_best_for(network: Network, timetable: Timetable) -> Bool {
+// It works, every flight has a time, and none could leave earlier at that period, unless some
+// flight left before its slot.
+pub spec fn is_best_for(network: Network, slots: Slots, timetable: Timetable) -> Bool {
   timetable.departures.size == network.flights.size
-    and is_earliest(network.dependencies, timetable)
+    and is_earliest(network.dependencies, slots, timetable)
     and every dependency in network.dependencies { timetable.satisfies(dependency) }
 }
 
@@ -72,19 +74,20 @@ pub fn solve(network: Network) -> Outcome {
   }
 }
 
-// The earliest timetable that repeats every `period` minutes, or none if that's too short.
-pub fn timetable_at(network: Network, period: Count) -> Timetable? {
+// The earliest timetable that repeats every `period` minutes, or none if that's too short. No
+// flight leaves before its slot, but one that isn't ready by then leaves after it.
+pub fn timetable_at(network: Network, period: Count, slots: Slots = Map()) -> Timetable? {
   proved require network.is_within(max_added, max_rounding), has_no_deadlock(network.dependencies)
 
   claim never panics except [links, positions_around, graph.Graph.checked]
   claim terminates
   claim match result {
-    some(timetable) => timetable.repeats_every(period) and is_best_for(network, timetable)
+    some(timetable) => timetable.repeats_every(period) and is_best_for(network, slots, timetable)
     none => is_too_short(network.dependencies, period) and not has_no_circuit(network.dependencies)
   }
 
   :sorted(order) = waiting_order(network) else panic("the network is impossible")
-  proposal = search.propose(network.dependencies, order, wanted: period)
+  proposal = search.propose(network.dependencies, order, wanted: period, slots: slots)
   if proposal.circuit is some(positions) {
     spec circuit = steps_at(network.dependencies, positions)
     proof optimality.a_circuit_rules_out(network.dependencies, circuit, proposal.period, period)
@@ -107,7 +110,7 @@ fn waiting_order(network: Network) -> circuits.Order {
 fn checked(network: Network, take proposal: search.Proposal) -> Solution {
   proved require names_known_flights(network.dependencies, network.flights.size)
   proved require proposal.departures.size == network.flights.size
-  proved require proposal.has_right_timetable(network.dependencies)
+  proved require proposal.has_right_timetable(network.dependencies, Map())
   proved require proposal.has_right_circuit(network.dependencies)
 
   claim never panics except [links, positions_around, graph.Graph.checked]

@@ -56,3 +56,14 @@ test "a period is too short by the least fraction of a minute" {
   network = parse("crew a a 1000000000000000000 999999999999999999")
   expect timetable_at(network, 1) is none and timetable_at(network, 2) is not none
 }
+
+test "a slot delays the flights that wait for it, even from an earlier repetition" {
+  network = parse("aircraft a b 170 0\naircraft b a 175 3\ncrew c b 10 0")
+  expect timetable_at(network, 120, Map.of_pairs([(1, 233)]))?.departures == [48, 233, 0]
+}
+
+test "a slot adds to the largest total without overflow" {
+  network = parse("crew a b 1000000000000000000 0")
+  expect timetable_at(network, 1, Map.of_pairs([(0, 10_080)]))?.departures
+    == [10_080, 1_000_000_000_000_010_080]
+}

@@ -1,6 +1,7 @@
 // A repeating timetable, and what it means for one to work.
 import ./network { Count, Dependency, Flight, names_known_flights }
 import ./ratio { Positive, Ratio }
+import ./slots { Slots, start_of }
 
 // Times are counted in ticks, which are small enough to make every time a whole number.
 pub data Timetable {
@@ -32,6 +33,11 @@ pub spec fn Timetable.satisfies(self, dependency: Dependency) -> Bool {
     and every repetition: Int {
       @departure(dependency.to, repetition) >= @ready(dependency, repetition)
     }
+}
+
+// No flight leaves before its slot.
+pub spec fn Timetable.waits_for(self, slots: Slots) -> Bool {
+  every flight, time in @departures { time >= start_of(flight, slots) * @ticks_per_minute }
 }
 
 // No product of two Ints is over 2^126, so with such departures a slack fits in an i128.

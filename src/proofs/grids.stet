@@ -134,10 +134,16 @@ proof fn one_wait_moves(d: Dependency, grid: Grid, timetable: Timetable, period:
 }
 
 // If a flight were off the grid, it could leave earlier.
-proof fn earliest_is_on_the_grid(dependencies: [Dependency], grid: Grid, timetable: Timetable) {
+proof fn earliest_is_on_the_grid(
+  dependencies: [Dependency],
+  grid: Grid,
+  slots: Slots,
+  timetable: Timetable,
+) {
   require can_round(dependencies),
     every d in all_rounded(dependencies, grid) { timetable.satisfies(d) }
-  require is_earliest(all_rounded(dependencies, grid), timetable)
+  require is_earliest(all_rounded(dependencies, grid), slots, timetable)
+  require every _, minute in slots { minute % grid == 0 }
   require timetable.ticks_per_minute == 1, timetable.period % grid == 0
 
   claim every time in timetable.departures { time % grid == 0 }

@@ -12,9 +12,16 @@ spec fn is_met(chains: [Chain], d: Dependency, period: Ratio) -> Bool {
   ticks(minutes_gained(chains, d), back_gained(chains, d), period) <= 0
 }
 
-// No flight leaves before minute 0, or before a dependency lets it.
+// The minutes of a flight's chain, counted from its own slot if it has one.
+spec fn Search.past_start(self, flight: Flight) -> Int {
+  require flight < @chains.size
+
+  @chains[flight].minutes - start_of(flight, @slots)
+}
+
+// No flight leaves before minute 0, before its slot, or before a dependency lets it.
 spec fn Search.works_at(self, period: Ratio) -> Bool {
-  every chain in @chains { ticks(chain.minutes, chain.back, period) >= 0 }
+  every flight, chain in @chains { ticks(@past_start(flight), chain.back, period) >= 0 }
     and every d in @dependencies { is_met(@chains, d, period) }
 }
 
@@ -45,8 +52,8 @@ proof fn works_down_to(search: Search, longer: Ratio, shorter: Ratio) {
   claim search.works_at(shorter)
 
   chains = search.chains
-  prove every chain in chains { ticks(chain.minutes, chain.back, shorter) >= 0 } by {
-    later_at_a_shorter_period(chain.minutes, chain.back, longer, shorter)
+  prove every f, chain in chains { ticks(search.past_start(f), chain.back, shorter) >= 0 } by {
+    later_at_a_shorter_period(search.past_start(f), chain.back, longer, shorter)
   }
 
   prove every position, d in search.dependencies { is_met(chains, d, shorter) } by {
@@ -86,8 +93,8 @@ proof fn works_at_an_equal_period(search: Search, first: Ratio, second: Ratio) {
   claim search.works_at(second)
 
   chains = search.chains
-  prove every chain in chains { ticks(chain.minutes, chain.back, second) >= 0 } by {
-    equal_periods_agree(chain.minutes, chain.back, first, second)
+  prove every f, chain in chains { ticks(search.past_start(f), chain.back, second) >= 0 } by {
+    equal_periods_agree(search.past_start(f), chain.back, first, second)
   }
 
   prove every d in search.dependencies { is_met(chains, d, second) } by {
@@ -99,6 +106,7 @@ proof fn works_at_an_equal_period(search: Search, first: Ratio, second: Ratio) {
 proof fn rival_waits_for_the_chain(search: Search, rival: Rival, flight: Flight) {
   require search.chains_follow_holders(), flight < search.chains.size
   require rival.meets(search.dependencies), every time in rival.departures { time >= 0 }
+  require rival.waits_for(search.slots)
   decreases search.ranks.of[flight]
 
   claim rival.departure(flight) + search.chains[flight].back * rival.period
@@ -119,10 +127,12 @@ proof fn gives_the_earliest_timetable(search: Search, timetable: Timetable) {
     search.gives(timetable)
 
   claim every d in search.dependencies { timetable.satisfies(d) }
-  claim is_earliest(search.dependencies, timetable)
+  claim is_earliest(search.dependencies, search.slots, timetable)
 
   prove every rival: Rival {
-    if rival.competes_with(timetable, search.dependencies) { rival.is_nowhere_ahead_of(timetable) }
+    if rival.competes_with(timetable, search.dependencies, search.slots) {
+      rival.is_nowhere_ahead_of(timetable)
+    }
   } by {
     rival_is_nowhere_ahead(search, timetable, rival)
   }
@@ -130,7 +140,7 @@ proof fn gives_the_earliest_timetable(search: Search, timetable: Timetable) {
 
 proof fn rival_is_nowhere_ahead(search: Search, timetable: Timetable, rival: Rival) {
   require search.chains_follow_holders(), search.gives(timetable)
-  require rival.competes_with(timetable, search.dependencies)
+  require rival.competes_with(timetable, search.dependencies, search.slots)
 
   claim rival.is_nowhere_ahead_of(timetable)
 

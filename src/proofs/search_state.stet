@@ -62,7 +62,7 @@ spec fn Search.chains_follow_holders(self) -> Bool {
     match holder {
       some(position) => minutes_gained(@chains, @dependencies[position]) == 0
         and back_gained(@chains, @dependencies[position]) == 0
-      none => @chains[flight].minutes == 0 and @chains[flight].back == 0
+      none => @chains[flight].minutes == start_of(flight, @slots) and @chains[flight].back == 0
     }
   }
 }
@@ -132,7 +132,7 @@ proof fn chain_is_within_totals(search: Search, flight: Flight) {
   spec rank = search.ranks.of[flight]
   claim 0
     <= search.chains[flight].minutes
-    <= total_up_to(search.dependencies, search.ranks, rank, d => d.minutes)
+    <= max_slot + total_up_to(search.dependencies, search.ranks, rank, d => d.minutes)
     <= max_chain
   claim 0
     <= search.chains[flight].back
