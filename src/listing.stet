@@ -148,18 +148,22 @@ fn looks_like_several_lines(line: [u8]) -> Bool {
   false
 }
 
-// Two spellings of one flight would silently break its circuit and give too short a period. So
-// case, joiners and the kind of a dash are ignored, and other invisible characters are refused.
 fn Reader.flight_named(edit self, name: Str) -> Flight {
-  spelling = plain_spelling(name)
-  if spelling.is_empty() or spelling.char_list().any(is_hidden) { fail Mistake.hidden_in_name }
-  key = unicode.name_key(spelling)
+  key = key_of(name) else fail Mistake.hidden_in_name
   if @flights_by_key.get(key) is some(known) { return known }
 
   flight = @flights.size
   @flights.push(name)
   @flights_by_key[key] = flight
   flight
+}
+
+// Two spellings of one flight would silently break its circuit and give too short a period. So
+// case, joiners and the kind of a dash are ignored, and other invisible characters are refused.
+pub fn key_of(name: Str) -> Text? {
+  spelling = plain_spelling(name)
+  if spelling.is_empty() or spelling.char_list().any(is_hidden) { return none }
+  unicode.name_key(spelling)
 }
 
 fn plain_spelling(name: Str) -> Text {
