@@ -70,7 +70,8 @@ For `--grid`, `--period` and `--day`:
 For `--slot`:
 - A bad value, a slot that's off the grid, or a slot with no `--grid` or `--period` is reported before
   the list is read. An unknown flight, or two slots for one, comes after any mistake in the list.
-- MINUTE is digits alone, with no sign. FLIGHT may start with a dash, and space around it is ignored.
+- MINUTE is digits alone, with no sign. Space around FLIGHT is ignored.
+- A FLIGHT that starts with `-` has to be joined to the option, as in `--slot=-X=60`.
 - A slot isn't folded into one period. At a period of 120, leaving at 180 doesn't keep a slot at 60.
 
 For every list:

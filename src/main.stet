@@ -8,6 +8,7 @@ import ./grids { Grid }
 import ./listing
 import ./plans { ChosenPeriod, Request }
 import ./report
+import ./slots
 
 // Finds the shortest period at which a network of flights can repeat.
 //
@@ -23,14 +24,19 @@ import ./report
 // The day has as many whole repetitions as leave by its end, and take at most 24 hours.
 // It needs --grid or --period, and needs --period if no circuit limits the period.
 // The exit code is 4 if P is too short, or if no repetition fits in the day.
+//
+// With --grid or --period, --slot fixes a flight's minute, and the rest leave as early as they can.
+// MINUTE is from 0 to 10080, and a multiple of any G. A day starts at minute 0.
+// If a flight can't be ready by its slot, there's no timetable, and the exit code is 4.
 data Options {
   file: cli.FileOrDash?,
-  add_aircraft: List<Size>,  // add an aircraft at the connection on this line of the list
-  drop: List<Size>,          // leave out the connection on this line of the list
-  grid: Grid?,               // keep departures and the period to multiples of G minutes
-  period: ChosenPeriod?,     // repeat every P minutes, in place of the shortest period
-  day: Hours?,               // list each flight's clock times, as for 06:00-22:00
-  no_what_if: Bool,          // skip the table of single changes, which is the slow part
+  add_aircraft: List<Size>,     // add an aircraft at the connection on this line of the list
+  drop: List<Size>,             // leave out the connection on this line of the list
+  grid: Grid?,                  // keep departures and the period to multiples of G minutes
+  period: ChosenPeriod?,        // repeat every P minutes, in place of the shortest period
+  day: Hours?,                  // list each flight's clock times, as for 06:00-22:00
+  slot: List<slots.NamedSlot>,  // make this flight leave at this minute of the timetable
+  no_what_if: Bool,             // skip the table of single changes, which is the slow part
 }
 
 Options is cli.Cli {
@@ -39,7 +45,8 @@ Options is cli.Cli {
   drop as "--drop LINE",
   grid as "--grid G",
   period as "--period P",
-  day as "--day HH:MM-HH:MM"
+  day as "--day HH:MM-HH:MM",
+  slot as "--slot FLIGHT=MINUTE"
 }
 
 fn Options.requested_changes(self) -> List<Change> {
@@ -61,18 +68,25 @@ fn main() -> u8 {
   claim before report.answer(shown, _, _) { changes.apply_all returned shown }
 
   options = cli.read<Options>("timetable") catch e { return cli.report(e) }
-  request = Request(options.grid, options.period, options.day) catch e {
+  request = Request(options.grid, options.period, options.day, options.slot) catch e {
     return complain(exit_bad_input, e.message)
   }
 
   input = read_input(options.file) catch e { return complain(exit_bad_input, "{e}") }
   listed = listing.parse(input) catch e { return complain(exit_bad_input, describe_mistake(e)) }
+  assigned = slots.assign(listed.flights, request.slots) catch e {
+    return complain(exit_bad_input, describe_slot_refusal(e))
+  }
+
   requested = options.requested_changes()
   network = changes.apply_all(listed, requested) catch e {
     return complain(exit_bad_input, describe_refusal(e))
   }
 
-  answer = plans.answer(network, request) catch e { return complain(exit_bad_input, e.message) }
+  answer = plans.answer(network, request, assigned) catch e {
+    return complain(exit_bad_input, e.message)
+  }
+
   preface = if requested.is_empty() { "" } else { report.preface(listed, request.grid, requested) }
   output = preface + report.answer(network, answer, with_effects: not options.no_what_if)
   io.with_stdout(print => print(output)) catch e {
@@ -102,6 +116,13 @@ fn describe_refusal(refusal: changes.Refusal) -> Text {
   match refusal {
     :no_such_line(line) => "there's no connection on line {line}"
     :not_an_aircraft(line) => "line {line} isn't an aircraft connection"
+  }
+}
+
+fn describe_slot_refusal(refusal: slots.Refusal) -> Text {
+  match refusal {
+    :unknown_flight(name) => "--slot names {name}, which isn't in the list"
+    :second_slot(name) => "--slot is given twice for {name}"
   }
 }
 

@@ -644,18 +644,19 @@ test "a bad grid is refused by name, and so is a period that's off it" with scen
   })
 }
 
+const two_shuttles = """
+  # Two shuttles that meet in Mumbai. Times run from one departure to the next.
+  # KIND     FROM     TO       MINUTES  BACK
+  aircraft   DEL-BOM  BOM-DEL  170      0
+  aircraft   BOM-DEL  DEL-BOM  175      3     # three aircraft fly the Delhi shuttle
+  aircraft   BOM-BLR  BLR-BOM  140      0
+  aircraft   BLR-BOM  BOM-BLR  145      2     # and two fly the Bengaluru one
+  crew       BOM-DEL  DEL-BOM  205      3
+  passengers DEL-BOM  BOM-BLR  190      1
+  passengers BLR-BOM  BOM-DEL  160      1
+  """
+
 test "a day on a grid lists each flight's clock times" with scenarios {
-  input = """
-    # Two shuttles that meet in Mumbai. Times run from one departure to the next.
-    # KIND     FROM     TO       MINUTES  BACK
-    aircraft   DEL-BOM  BOM-DEL  170      0
-    aircraft   BOM-DEL  DEL-BOM  175      3     # three aircraft fly the Delhi shuttle
-    aircraft   BOM-BLR  BLR-BOM  140      0
-    aircraft   BLR-BOM  BOM-BLR  145      2     # and two fly the Bengaluru one
-    crew       BOM-DEL  DEL-BOM  205      3
-    passengers DEL-BOM  BOM-BLR  190      1
-    passengers BLR-BOM  BOM-DEL  160      1
-    """
   stdout = """
     Shortest period: 142 1/2 minutes (2:22 1/2)
 
@@ -703,7 +704,8 @@ test "a day on a grid lists each flight's clock times" with scenarios {
 
     """
   with_tool(() => {
-    expect run_command("--grid 5 --day 06:00-22:00", input: input) == CommandResult { stdout }
+    expect run_command("--grid 5 --day 06:00-22:00", input: two_shuttles)
+      == CommandResult { stdout }
   })
 }
 
@@ -868,6 +870,305 @@ test "a day needs a period, and has to start on the grid" with scenarios {
   })
 }
 
+const round_trip = "aircraft DEL-BOM BOM-DEL 170 0\naircraft BOM-DEL DEL-BOM 175 3"
+
+test "a slot moves its flight in the timetable, the slack and the day" with scenarios {
+  stdout = """
+    Shortest period: 142 1/2 minutes (2:22 1/2)
+
+    Critical circuit: 285 minutes over 2 repetitions
+    Line  Kind      From     To       Minutes  Back
+       5  aircraft  BOM-BLR  BLR-BOM      140     0
+       6  aircraft  BLR-BOM  BOM-BLR      145     2
+
+    Shortest period on a 5-minute grid: 145 minutes (2:25)
+
+    Critical circuit on the grid: 285 minutes over 2 repetitions
+    Line  Kind      From     To       Minutes  Back  Rounded
+       5  aircraft  BOM-BLR  BLR-BOM      140     0  140
+       6  aircraft  BLR-BOM  BOM-BLR      145     2  145
+
+    Chosen period: 150 minutes (2:30)
+
+    Timetable: each flight leaves at this time, and again every period
+    Flight   Minute  Time
+    DEL-BOM    0     0:00
+    BOM-BLR   60     1:00
+    BLR-BOM  200     3:20
+    BOM-DEL  210     3:30
+
+    Slack: the minutes that each connection has to spare
+    Line  Kind        From     To       Minutes  Back  Slack
+       3  aircraft    DEL-BOM  BOM-DEL      170     0  40
+       4  aircraft    BOM-DEL  DEL-BOM      175     3  65
+       5  aircraft    BOM-BLR  BLR-BOM      140     0   0
+       6  aircraft    BLR-BOM  BOM-BLR      145     2  15
+       7  crew        BOM-DEL  DEL-BOM      205     3  35
+       8  passengers  DEL-BOM  BOM-BLR      190     1  20
+       9  passengers  BLR-BOM  BOM-DEL      160     1   0
+
+    Day: 6 repetitions from 06:00 to 22:00
+    Flight   Departures
+    DEL-BOM  06:00 08:30 11:00 13:30 16:00 18:30
+    BOM-BLR  07:00 09:30 12:00 14:30 17:00 19:30
+    BLR-BOM  09:20 11:50 14:20 16:50 19:20 21:50
+    BOM-DEL  09:30 12:00 14:30 17:00 19:30 22:00
+
+    What if: the shortest period on the grid, in minutes, after one change
+    Line  Kind      From     To       Minutes  Back  Add aircraft  Drop
+       5  aircraft  BOM-BLR  BLR-BOM      140     0  125           125
+       6  aircraft  BLR-BOM  BOM-BLR      145     2  140           140
+    A change to any other line leaves the period as it is.
+
+    """
+  options = "--grid 5 --period 150 --slot BOM-BLR=60 --day 06:00-22:00"
+  with_tool(() => {
+    expect run_command(options, input: two_shuttles) == CommandResult { stdout }
+  })
+}
+
+test "a slot may be spelled another way, and leave no flight at minute 0" with scenarios {
+  stdout = """
+    Shortest period: 115 minutes (1:55)
+
+    Critical circuit: 345 minutes over 3 repetitions
+    Line  Kind      From     To       Minutes  Back
+       1  aircraft  DEL-BOM  BOM-DEL      170     0
+       2  aircraft  BOM-DEL  DEL-BOM      175     3
+
+    Chosen period: 120 minutes (2:00)
+
+    Timetable: each flight leaves at this time, and again every period
+    Flight   Minute  Time
+    DEL-BOM   48     0:48
+    BOM-DEL  233     3:53
+
+    Slack: the minutes that each connection has to spare
+    Line  Kind      From     To       Minutes  Back  Slack
+       1  aircraft  DEL-BOM  BOM-DEL      170     0  15
+       2  aircraft  BOM-DEL  DEL-BOM      175     3   0
+
+    What if: the shortest period, in minutes, after one change
+    Line  Kind      From     To       Minutes  Back  Add aircraft  Drop
+       1  aircraft  DEL-BOM  BOM-DEL      170     0  86 1/4        any
+       2  aircraft  BOM-DEL  DEL-BOM      175     3  86 1/4        any
+    A change to any other line leaves the period as it is.
+
+    """
+  options = "--period 120 --slot bom\u{2013}del=233"
+  with_tool(() => {
+    expect run_command(options, input: round_trip) == CommandResult { stdout }
+  })
+}
+
+test "slots come in any order, and mix with an added aircraft" with scenarios {
+  input = """
+    aircraft BOM-GOI GOI-BLR 101 0
+    aircraft GOI-BLR BLR-BOM 101 0
+    aircraft BLR-BOM BOM-GOI 131 2
+    passengers GOI-BLR BLR-MAA 122 0
+    """
+  stdout = """
+    As listed, the shortest period on the grid is 175 minutes (2:55). In this report:
+    - line 3 has one more aircraft
+
+    Shortest period: 111 minutes (1:51)
+
+    Critical circuit: 333 minutes over 3 repetitions
+    Line  Kind      From     To       Minutes  Back
+       1  aircraft  BOM-GOI  GOI-BLR      101     0
+       2  aircraft  GOI-BLR  BLR-BOM      101     0
+       3  aircraft  BLR-BOM  BOM-GOI      131     3
+
+    Shortest period on a 5-minute grid: 115 minutes (1:55)
+
+    Critical circuit on the grid: 345 minutes over 3 repetitions
+    Line  Kind      From     To       Minutes  Back  Rounded
+       1  aircraft  BOM-GOI  GOI-BLR      101     0  105
+       2  aircraft  GOI-BLR  BLR-BOM      101     0  105
+       3  aircraft  BLR-BOM  BOM-GOI      131     3  135
+
+    Timetable: each flight leaves at this time, and again every period
+    Flight   Minute  Time
+    BOM-GOI   20     0:20
+    GOI-BLR  125     2:05
+    BLR-BOM  230     3:50
+    BLR-MAA  300     5:00
+
+    Slack: the minutes that each connection has to spare
+    Line  Kind        From     To       Minutes  Back  Slack
+       1  aircraft    BOM-GOI  GOI-BLR      101     0   4
+       2  aircraft    GOI-BLR  BLR-BOM      101     0   4
+       3  aircraft    BLR-BOM  BOM-GOI      131     3   4
+       4  passengers  GOI-BLR  BLR-MAA      122     0  53
+
+    """
+  options = "--grid 5 --add-aircraft 3 --slot BLR-MAA=300 --slot BOM-GOI=20 --no-what-if"
+  with_tool(() => {
+    expect run_command(options, input: input) == CommandResult { stdout }
+  })
+}
+
+test "a flight with no connections, and an = in its name, may have a slot" with scenarios {
+  input = """
+    declare AI101 AI102 AI=103
+    passengers AI101 AI102 163 1
+    """
+  stdout = """
+    No circuit limits the period, so the timetable works at any period.
+    The slack shown is the least that each connection can have.
+
+    Timetable: each flight leaves at this time, and again every period
+    Flight  Minute  Time
+    AI101       0     0:00
+    AI102     170     2:50
+    AI=103  10080   168:00
+
+    Slack: the minutes that each connection has to spare
+    Line  Kind        From   To     Minutes  Back  Slack
+       2  passengers  AI101  AI102      163     1  7
+
+    """
+  options = "--grid 10 --slot AI=103=10080 --slot AI101=0"
+  with_tool(() => {
+    expect run_command(options, input: input) == CommandResult { stdout }
+  })
+}
+
+test "a slot can leave a day with no repetition" with scenarios {
+  stdout = """
+    Shortest period: 115 minutes (1:55)
+
+    Critical circuit: 345 minutes over 3 repetitions
+    Line  Kind      From     To       Minutes  Back
+       1  aircraft  DEL-BOM  BOM-DEL      170     0
+       2  aircraft  BOM-DEL  DEL-BOM      175     3
+
+    Chosen period: 120 minutes (2:00)
+
+    Timetable: each flight leaves at this time, and again every period
+    Flight   Minute  Time
+    DEL-BOM   11     0:11
+    BOM-DEL  181     3:01
+
+    Slack: the minutes that each connection has to spare
+    Line  Kind      From     To       Minutes  Back  Slack
+       1  aircraft  DEL-BOM  BOM-DEL      170     0   0
+       2  aircraft  BOM-DEL  DEL-BOM      175     3  15
+
+    Day: no repetition fits from 06:00 to 09:00.
+
+    What if: the shortest period, in minutes, after one change
+    Line  Kind      From     To       Minutes  Back  Add aircraft  Drop
+       1  aircraft  DEL-BOM  BOM-DEL      170     0  86 1/4        any
+       2  aircraft  BOM-DEL  DEL-BOM      175     3  86 1/4        any
+    A change to any other line leaves the period as it is.
+
+    """
+  options = "--period 120 --slot DEL-BOM=11 --day 06:00-09:00"
+  with_tool(() => {
+    expect run_command(options, input: round_trip) == CommandResult { exit_code: 4, stdout }
+  })
+}
+
+test "a slot that comes before its flight is ready gets no timetable, and exits with 4"
+    with scenarios {
+  stdout = """
+    Shortest period: 115 minutes (1:55)
+
+    Critical circuit: 345 minutes over 3 repetitions
+    Line  Kind      From     To       Minutes  Back
+       1  aircraft  DEL-BOM  BOM-DEL      170     0
+       2  aircraft  BOM-DEL  DEL-BOM      175     3
+
+    Chosen period: 120 minutes (2:00)
+
+    Slots can't be kept: these flights aren't ready in time
+    Flight   Slot  Earliest
+    BOM-DEL   169       170
+
+    What if: the shortest period, in minutes, after one change
+    Line  Kind      From     To       Minutes  Back  Add aircraft  Drop
+       1  aircraft  DEL-BOM  BOM-DEL      170     0  86 1/4        any
+       2  aircraft  BOM-DEL  DEL-BOM      175     3  86 1/4        any
+    A change to any other line leaves the period as it is.
+
+    """
+  with_tool(() => {
+    expect run_command("--period 120 --day 06:00-22:00 --slot BOM-DEL=169", input: round_trip)
+      == CommandResult { exit_code: 4, stdout }
+    expect run_command("--period 120 --slot BOM-DEL=170", input: round_trip)
+      == run_command("--period 120", input: round_trip)
+  })
+}
+
+test "one slot can rule out another, and the period isn't lengthened to fit them" with scenarios {
+  both = each("--slot DEL-BOM=0 --slot BOM-DEL=185", "--slot BOM-DEL=185 --slot DEL-BOM=0")
+  with_tool(() => {
+    shortest = run_command("--grid 5 --no-what-if {both}", input: round_trip)
+    expect shortest.exit_code == 4 and not shortest.stdout.contains("Timetable")
+    expect shortest.stdout.ends_with("Flight   Slot  Earliest\nDEL-BOM     0        15\n")
+    expect run_command("--grid 5 --period 120 {both}", input: round_trip).exit_code == 0
+  })
+}
+
+test "with no circuit and no chosen period, a slot has to suit any period" with scenarios {
+  (options, input) = ("--grid 10 --slot b=60", "crew a b 163 1")
+  stdout = """
+    No circuit limits the period.
+
+    Slots can't be kept: these flights aren't ready in time
+    Flight  Slot  Earliest
+    b         60       170
+    That's for a timetable that works at any period. Choosing one with --period may help.
+
+    """
+  with_tool(() => {
+    expect run_command(options, input: input) == CommandResult { exit_code: 4, stdout }
+    expect run_command("{options} --period 110", input: input).exit_code == 0
+    expect run_command("{options} --day 06:00-22:00", input: input)
+      == refusal("--day needs --period, since no circuit limits the period")
+  })
+}
+
+test "slots leave an impossible network and a short period as they're reported" with scenarios {
+  input = each(round_trip, "crew BOM-DEL BOM-DEL 5 0")
+  with_tool(() => {
+    expect run_command("--period 100 --slot BOM-DEL=0", input: input)
+      == run_command("--period 100", input: input)
+  })
+}
+
+test "a flight may have a slot after its last connection is dropped, or start with a dash"
+    with scenarios {
+  with_tool(() => {
+    expect run_command("--period 60 --drop 1 --slot=-b=5", input: "crew a -b 90 0").stdout
+      .contains("\n-b      5       0:05\n")
+  })
+}
+
+test "a mistake in a slot is refused by name, even if the network is impossible" with scenarios {
+  input = each(round_trip, "crew DEL-BOM DEL-BOM 5 0")
+  bad_value = "--slot must be FLIGHT=MINUTE, with a whole number from 0 to 10080 (see --help)"
+  (options, message) = each(
+    ("--grid 5 --slot DEL-BMO=60", "--slot names DEL-BMO, which isn't in the list"),
+    ("--grid 15 --slot DEL-BOM=50", "--slot must be at a multiple of --grid"),
+    ("--slot DEL-BOM=60", "--slot needs --grid or --period"),
+    ("--slot DEL-BOM=60 --day 06:00-22:00", "--slot needs --grid or --period"),
+    ("--period 1 --slot DEL-BOM=60 --slot del-bom=60", "--slot is given twice for DEL-BOM"),
+    ("--period 120 --slot DEL-BOM=10081", bad_value),
+    ("--period 120 --slot DEL-BOM", bad_value),
+  )
+  with_tool(() => {
+    expect run_command(options, input: input) == refusal(message)
+  })
+}
+
+test "a slot with its value forgotten is refused by name" with scenarios {
+  options = each("--grid 5 --slot", "--grid 5 --slot --no-what-if", "--slot --grid 5")
+  with_tool(() => expect_refused(options, naming: "--slot"))
+}
+
 test "the help describes the list" with scenarios {
   with_tool(() => {
     help = run_command("--help").stdout
@@ -876,7 +1177,8 @@ test "the help describes the list" with scenarios {
 }
 
 test "the help describes a timetable to publish" with scenarios {
-  words = each("--grid G", "--period P", "--day HH:MM-HH:MM", "exit code is 4")
+  words =
+    each("--grid G", "--period P", "--day HH:MM-HH:MM", "--slot FLIGHT=MINUTE", "exit code is 4")
   with_tool(() => { expect run_command("--help").stdout.contains(words) })
 }
 

@@ -5,6 +5,7 @@ import ./days { Day, Hours }
 import ./grids { Grid, Limit }
 import ./network { Dependency, Network, links, max_added, max_total }
 import ./optimality { is_too_short }
+import ./slots { NamedSlot, Slots, is_assigned }
 import ./solver { Solution, has_no_deadlock }
 import ./timetable { Timetable }
 
@@ -15,17 +16,34 @@ pub table Mistake    | message: Str {
   day_alone          | "--day needs --grid or --period"
   day_off_grid       | "--day must start at a multiple of --grid, in minutes from midnight"
   day_without_period | "--day needs --period, since no circuit limits the period"
+  slot_alone         | "--slot needs --grid or --period"
+  slot_off_grid      | "--slot must be at a multiple of --grid"
 }
 
 pub type Request {
   pub readonly grid: Grid?,
   pub readonly period: ChosenPeriod?,
   pub readonly hours: Hours?,
+  pub readonly slots: List<NamedSlot>,
 }
   claim if @grid is some(grid) and @period is some(period) { period % grid == 0 }
   claim @hours is none or @grid is not none or @period is not none
+  claim @slots.is_empty() or @grid is not none or @period is not none
+  claim if @grid is some(grid) {
+    every slot in @slots { slot.minute % grid == 0 }
+  }
 
-pub fn Request.new(grid: Grid?, period: ChosenPeriod?, hours: Hours?) -> Request {
+pub fn Request.new(
+  grid: Grid?,
+  period: ChosenPeriod?,
+  hours: Hours?,
+  take slots: List<NamedSlot>,
+) -> Request {
+  if not slots.is_empty() and grid is none and period is none { fail Mistake.slot_alone }
+  if grid is some(step) and slots.any(slot => slot.minute % step != 0) {
+    fail Mistake.slot_off_grid
+  }
+
   if grid is some(step) and period is some(minutes) and minutes % step != 0 {
     fail Mistake.period_off_grid
   }
@@ -35,19 +53,25 @@ pub fn Request.new(grid: Grid?, period: ChosenPeriod?, hours: Hours?) -> Request
     if grid is some(step) and start % step != 0 { fail Mistake.day_off_grid }
   }
 
-  Request { grid, period, hours }
+  Request { grid, period, hours, slots }
 }
 
 pub type Answer =
   | impossible(List<Dependency>)  // These wait on each other within one repetition.
   | workable(Plan)
 
+pub type Schedule =
+  | ready(Timetable)
+  | too_short                // No timetable works at the chosen period.
+  | misses_slots(Timetable)  // Even in this, the earliest, some flight leaves after its slot.
+
 pub data Plan {
   request: Request,
+  slots: Slots,
   exact: Solution,
-  on_grid: Limit?,        // There's none without a grid, or without a circuit.
-  timetable: Timetable?,  // The one to print. There's none if the chosen period is too short.
-  day: Day?,              // There's none without hours, or without a timetable.
+  on_grid: Limit?,  // There's none without a grid, or without a circuit.
+  schedule: Schedule,
+  day: Day?,  // There's none without hours, or unless the schedule is ready.
 }
 
 pub spec fn Answer.is_right_for(self, network: Network) -> Bool {
@@ -62,7 +86,7 @@ pub spec fn Plan.is_right_for(self, network: Network) -> Bool {
     and @exact.solves(network.dependencies)
     and @exact.is_earliest_for(network)
     and @has_right_limit(network.dependencies)
-    and @has_right_timetable(network)
+    and @has_right_schedule(network)
     and @has_right_day()
 }
 
@@ -73,31 +97,43 @@ pub spec fn Plan.has_right_limit(self, dependencies: [Dependency]) -> Bool {
   }
 }
 
-pub spec fn Plan.has_right_timetable(self, network: Network) -> Bool {
+pub spec fn Plan.has_right_schedule(self, network: Network) -> Bool {
+  match @schedule {
+    :ready(timetable) => @is_best(network, timetable) and timetable.keeps(@slots)
+    :misses_slots(timetable) => @is_best(network, timetable) and not timetable.keeps(@slots)
+    :too_short => @request.period is some(period) and match @request.grid {
+      some(grid) => not grids.can_repeat(network.dependencies, grid, period)
+      none => is_too_short(network.dependencies, period)
+    }
+  }
+}
+
+// It has the right period, and is the earliest in which no flight leaves before its slot.
+pub spec fn Plan.is_best(self, network: Network, timetable: Timetable) -> Bool {
   if @request.grid is some(grid) {
-    period = @request.period else @on_grid?.period else 0
-    timetable = @timetable else return @request.period is not none
-      and not grids.can_repeat(network.dependencies, grid, period)
-    return timetable.repeats_every(period) and grids.is_best_on(grid, network, Map(), timetable)
+    return timetable.repeats_every(@request.period else @on_grid?.period else 0)
+      and grids.is_best_on(grid, network, @slots, timetable)
   }
 
-  period = @request.period else return @timetable == @exact.timetable
-  timetable = @timetable else return is_too_short(network.dependencies, period)
-  timetable.repeats_every(period) and solver.is_best_for(network, Map(), timetable)
+  period = @request.period else return @slots.is_empty() and timetable == @exact.timetable
+  timetable.repeats_every(period) and solver.is_best_for(network, @slots, timetable)
 }
 
 pub spec fn Plan.has_right_day(self) -> Bool {
-  day = @day else return @request.hours is none or @timetable is none
-  @request.hours == day.hours and @timetable is some(timetable) and day.is_right_for(timetable)
+  day = @day else return @request.hours is none or @schedule is not :ready(_)
+  @request.hours == day.hours and @schedule is :ready(timetable) and day.is_right_for(timetable)
 }
 
-pub fn answer(network: Network, request: Request) -> Answer {
-  proved require network.is_valid(max_added)
+pub fn answer(network: Network, request: Request, slots: Slots) -> Answer {
+  proved require network.is_valid(max_added), is_assigned(network.flights, request.slots, slots)
 
   claim never panics except [links, positions_around, graph.Graph.checked]
   claim terminates
   claim if succeeds { result.is_right_for(network) }
-  claim if succeeds and result is :workable(plan) { plan.request == request }
+  claim if succeeds and result is :workable(plan) {
+    plan.request == request and plan.slots == slots
+  }
+
   claim fails
     == (request.hours is not none
       and request.period is none
@@ -105,38 +141,50 @@ pub fn answer(network: Network, request: Request) -> Answer {
 
   match solver.solve(network) {
     :impossible(circle) => :impossible(circle)
-    :workable(exact) => :workable(make_plan(network, exact, request))
+    :workable(exact) => :workable(make_plan(network, exact, request, slots))
   }
 }
 
-fn make_plan(network: Network, take exact: Solution, request: Request) -> Plan {
+fn make_plan(network: Network, take exact: Solution, request: Request, slots: Slots) -> Plan {
   proved require network.is_valid(max_added), has_no_deadlock(network.dependencies)
   proved require exact.solves(network.dependencies), exact.is_earliest_for(network)
+  proved require is_assigned(network.flights, request.slots, slots)
 
-  claim if succeeds { result.request == request and result.is_right_for(network) }
+  claim if succeeds {
+    result.request == request and result.slots == slots and result.is_right_for(network)
+  }
+
   claim fails
     == (request.hours is not none
       and request.period is none
       and has_no_circuit(network.dependencies))
 
   on_grid = if request.grid is some(grid) { grids.limit(network, grid) } else { none }
-  timetable = if request.grid is some(grid) {
+  if request.hours is not none and request.period is none and on_grid is none {
+    fail Mistake.day_without_period
+  }
+
+  earliest = if request.grid is some(grid) {
     // With no circuit, the timetable for a period of 0 works at any period.
-    grids.timetable_at(network, grid, request.period else on_grid?.period else 0)
+    grids.timetable_at(network, grid, request.period else on_grid?.period else 0, slots)
   } else if request.period is some(period) {
-    solver.timetable_at(network, period)
+    solver.timetable_at(network, period, slots)
   } else {
     exact.timetable
   }
 
-  var day: Day? = none
-  if request.hours is some(hours) and timetable is some(flown) {
-    if flown.period == 0 { fail Mistake.day_without_period }
-    day = days.fit(flown, hours)
+  schedule: Schedule = match earliest {
+    none => :too_short
+    some(found) if slots.all((flight, minute) => found.departures[flight] == minute) =>
+      :ready(found)
+    some(found) => :misses_slots(found)
   }
 
-  Plan { request, exact, on_grid, timetable, day }
+  var day: Day? = none
+  if request.hours is some(hours) and schedule is :ready(flown) { day = days.fit(flown, hours) }
+
+  Plan { request, slots, exact, on_grid, schedule, day }
 }
 
 // The network works, but not as the planner asked.
-pub fn Plan.falls_short(self) -> Bool { @timetable is none or @day?.repetitions == 0 }
+pub fn Plan.falls_short(self) -> Bool { @schedule is not :ready(_) or @day?.repetitions == 0 }

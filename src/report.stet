@@ -6,6 +6,7 @@ import ./grids { Grid, Limit }
 import ./network { Count, Dependency, Flight, Network, max_added }
 import ./plans { Answer, Plan }
 import ./ratio { Ratio }
+import ./slots { Slots }
 import ./solver { has_no_deadlock }
 import ./times { as_hours, as_minutes, lined_up }
 import ./timetable { Timetable }
@@ -52,14 +53,18 @@ fn workable(network: Network, plan: Plan, with_effects: Bool) -> Text {
   var sections: List<Text> = [period_section(network, plan)]
   if plan.on_grid is some(limit) { sections.push(grid_section(network, limit)) }
   if plan.request.period is some(minutes) {
-    verdict = if plan.timetable is none { " is too short." } else { "" }
+    verdict = if plan.schedule is :too_short { " is too short." } else { "" }
     sections.push("Chosen period: {whole_in_words(minutes)}{verdict}\n")
   }
 
-  if plan.timetable is some(timetable) {
-    sections.push(timetable_section(network, timetable))
-    sections.push(slack_section(network, timetable))
-    if plan.day is some(day) { sections.push(day_section(network, timetable, day)) }
+  match plan.schedule {
+    :ready(timetable) => {
+      sections.push(timetable_section(network, timetable))
+      sections.push(slack_section(network, timetable))
+      if plan.day is some(day) { sections.push(day_section(network, timetable, day)) }
+    }
+    :misses_slots(earliest) => sections.push(missed_section(network, plan.slots, earliest))
+    :too_short => {}
   }
 
   if with_effects and (plan.on_grid?.critical else plan.exact.critical) is some(circuit) {
@@ -71,7 +76,10 @@ fn workable(network: Network, plan: Plan, with_effects: Bool) -> Text {
 
 fn period_section(network: Network, plan: Plan) -> Text {
   circuit = plan.exact.critical else {
-    if plan.request.period is not none { return "No circuit limits the period.\n" }
+    if plan.request.period is not none or plan.schedule is :misses_slots(_) {
+      return "No circuit limits the period.\n"
+    }
+
     return "No circuit limits the period, so the timetable works at any period.\n"
       + "The slack shown is the least that each connection can have.\n"
   }
@@ -112,6 +120,21 @@ fn timetable_section(network: Network, timetable: Timetable) -> Text {
   var rows: List<List<Text>> = [["Flight", "Minute", "Time"]]
   for i, flight in flights { rows.push([network.flights[flight], minutes[i], hours[i]]) }
   "Timetable: each flight leaves at this time, and again every period\n" + format_table(rows, [])
+}
+
+fn missed_section(network: Network, slots: Slots, earliest: Timetable) -> Text {
+  var rows: List<List<Text>> = [["Flight", "Slot", "Earliest"]]
+  for flight in in_order(earliest) {
+    time = earliest.departures[flight]
+    if slots.get(flight) is some(minute) and time > minute {
+      rows.push([network.flights[flight], "{minute}", "{time}"])
+    }
+  }
+
+  hint = "That's for a timetable that works at any period. Choosing one with --period may help.\n"
+  "Slots can't be kept: these flights aren't ready in time\n"
+    + format_table(rows, [:left, :right, :right])
+    + if earliest.period == 0 { hint } else { "" }
 }
 
 fn in_order(timetable: Timetable) -> List<Flight> {

@@ -13,20 +13,41 @@ pub fn start_of(flight: Flight, slots: Slots) -> SlotMinute { slots.get(flight) 
 // A slot as the planner gives it.
 pub data NamedSlot { name: Text, minute: SlotMinute }
 
-// Reads FLIGHT=MINUTE. A flight's name may have an = of its own.
-pub fn parse_slot(text: Str) -> NamedSlot? {
-  (name, some(digits)) = text.cut_last('=') else return none
-  minute = try SlotMinute.of(try digits.parse_digits(10))
-  if name.is_empty() { none } else { NamedSlot { name, minute } }
+pub NamedSlot is Shown {
+  fn text(self) -> Text { "{@name}={@minute}" }
+}
+
+pub NamedSlot is FromText {
+  misfit = "must be FLIGHT=MINUTE, with a whole number from 0 to 10080"
+
+  fn read(text: Str) -> NamedSlot? {
+    (name, some(digits)) = text.cut_last('=') else return none
+    minute = try SlotMinute.of(try digits.parse_digits(10))
+    if name.is_empty() { none } else { NamedSlot { name, minute } }
+  }
 }
 
 pub type Refusal = unknown_flight(Text) | second_slot(Text)
 
+// This slot is for that flight, at that minute.
+pub spec fn NamedSlot.puts(self, flights: [Text], flight: Flight, minute: SlotMinute) -> Bool {
+  flight < flights.size and key_of(flights[flight]) == key_of(@name) and minute == @minute
+}
+
+// The flights have all of the named slots, and no others.
+pub spec fn is_assigned(flights: [Text], named: [NamedSlot], slots: Slots) -> Bool {
+  every slot in named {
+    any flight, minute in slots { slot.puts(flights, flight, minute) }
+  }
+    and every flight, minute in slots {
+      any slot in named { slot.puts(flights, flight, minute) }
+    }
+}
+
 // Gives each slot to the flight that it names.
 pub fn assign(flights: [Text], named: [NamedSlot]) -> Slots {
-  claim if succeeds { result.values() == named.map(slot => slot.minute) }
   claim if succeeds {
-    every flight, _ in result { flight < flights.size }
+    is_assigned(flights, named, result) and result.size == named.size
   }
 
   var slots: Slots = Map()
@@ -44,7 +65,7 @@ pub fn assign(flights: [Text], named: [NamedSlot]) -> Slots {
 }
 
 fn indexed(flights: [Text]) -> Map<Text, Flight> {
-  claim every _, flight in result { flight < flights.size }
+  claim every key, flight in result { flight < flights.size and key_of(flights[flight]) == key }
 
   var flights_by_key = Map<Text, Flight>()
   for flight, name in flights {

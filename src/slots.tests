@@ -1,17 +1,17 @@
-expect parse_slot("BOM-BLR=60") == NamedSlot { name: "BOM-BLR", minute: 60 }
-expect parse_slot("AI=103=10080") == NamedSlot { name: "AI=103", minute: 10_080 }
-expect parse_slot("==0") == NamedSlot { name: "=", minute: 0 }
+expect NamedSlot.read("BOM-BLR=60") == NamedSlot { name: "BOM-BLR", minute: 60 }
+expect NamedSlot.read("AI=103=10080") == NamedSlot { name: "AI=103", minute: 10_080 }
+expect NamedSlot.read("==0") == NamedSlot { name: "=", minute: 0 }
 
 test "a slot needs a name and a whole minute within a week" {
   text = each("", "a", "60", "a=", "=60", "a=60=", "a=-5", "a=+5", "a=2.5", "a=1:00", "a=10081")
-  expect parse_slot(text) is none
+  expect NamedSlot.read(text) is none
 }
 
-expect parse_slot("a=99999999999999999999") is none
+expect NamedSlot.read("a=99999999999999999999") is none
 
 fn assigned(texts: [Str]) -> Slots {
   flights: List<Text> = ["DEL-BOM", "BOM\u{2013}DEL", "Caf\u{e9}"]
-  assign(flights, texts.map(text => parse_slot(text) else panic("that isn't a slot")))
+  assign(flights, texts.map(text => NamedSlot.read(text) else panic("that isn't a slot")))
 }
 
 test "a slot's name is compared as the list's names are" {

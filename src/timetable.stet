@@ -40,6 +40,13 @@ pub spec fn Timetable.waits_for(self, slots: Slots) -> Bool {
   every flight, time in @departures { time >= start_of(flight, slots) * @ticks_per_minute }
 }
 
+// Each flight that has a slot leaves exactly at it.
+pub spec fn Timetable.keeps(self, slots: Slots) -> Bool {
+  every flight, minute in slots {
+    flight < @departures.size and @departures[flight] == minute * @ticks_per_minute
+  }
+}
+
 // No product of two Ints is over 2^126, so with such departures a slack fits in an i128.
 pub spec fn Timetable.has_room_for_slack(self) -> Bool {
   every time in @departures { 0 <= time <= 1 << 126 }
