@@ -91,12 +91,13 @@ def audit_circuit(network, table):
     return steps
 
 
-def audit_timetable(flights, network, period, report, grid=None):
+def audit_timetable(flights, network, period, report, grid=None, slots={}):
     table = rows(report["Timetable"])
     assert sorted(row[0] for row in table) == sorted(flights)
     departures = {flight: time_of(minutes, clock) for flight, minutes, clock in table}
     assert list(departures.values()) == sorted(departures.values())
-    assert min(departures.values()) == 0
+    assert min(departures.values()) >= 0 if slots else min(departures.values()) == 0
+    assert all(departures[flight] == minute for flight, minute in slots.items())
     assert grid is None or all(time % grid == 0 for time in [period, *departures.values()])
 
     slacks = rows(report["Slack"])
@@ -108,9 +109,9 @@ def audit_timetable(flights, network, period, report, grid=None):
         if spare == 0 or grid and spare < grid:
             holds_up[source].append(target)
 
-    # A flight can't leave earlier if connections with no slack lead to it from one at minute 0.
-    # On a grid, less than one step of slack is as good as none.
-    pinned = [flight for flight in flights if departures[flight] == 0]
+    # A flight can't leave earlier if connections with no slack lead to it from one at minute 0, or
+    # at its slot. On a grid, less than one step of slack is as good as none.
+    pinned = [flight for flight in flights if departures[flight] == slots.get(flight, 0)]
     for flight in pinned:
         pinned.extend(holds_up.pop(flight, []))
     assert set(pinned) == flights
@@ -261,11 +262,32 @@ def audit_grid_what_if(listed, added, dropped, grid, lines, section, most_rows):
             assert row[6] == "-"
 
 
-def audit_published(listed, grid=None, period=None, day=None, added=(), dropped=(), most_rows=2):
+def missed_slots(network, step, period, slots):
+    """Delays flights until none leaves too soon. Returns a row for each that's past its slot."""
+    times, before = defaultdict(int, slots), None
+    while times != before:
+        before = dict(times)
+        for d in network.values():
+            ready = times[d.source] + d.minutes - d.back * period
+            times[d.target] = max(times[d.target], ready + -ready % step)
+    return [[f, str(minute), str(times[f])] for f, minute in slots.items() if times[f] > minute]
+
+
+def audit_missed(missed, period, section):
+    assert section.startswith("Slots can't be kept: ")
+    table = rows(section)
+    assert period > 0 or "--period may help" in table.pop()[0]
+    assert sorted(table) == sorted(missed)
+
+
+def audit_published(
+    listed, grid=None, period=None, day=None, added=(), dropped=(), most_rows=2, slots={}
+):
     """Audits what these options change in a report. Returns the shortest period and the outcome."""
     hours = day and f"{clock(day[0])}-{clock(day[1])}"
     given = {"grid": grid, "period": period, "day": hours}
     options = [f"--{name}={value}" for name, value in given.items() if value]
+    options += [f"--slot={flight.swapcase()}={minute}" for flight, minute in slots.items()]
     run = run_program(listed, added, dropped, options)
     plain = run_program(listed, added, dropped)
     network = edited(listed, added, dropped)
@@ -297,20 +319,23 @@ def audit_published(listed, grid=None, period=None, day=None, added=(), dropped=
         else:
             assert what_if == usual[-1]
     else:
-        assert sections.pop(0) == ("No circuit limits the period." if period else usual[0])
+        is_brief = period or missed_slots(network, grid, 0, slots)
+        assert sections.pop(0) == ("No circuit limits the period." if is_brief else usual[0])
         shortest = 0
 
-    outcome = "published"
+    outcome, used = "published", period or shortest
     if period:
         chosen = sections.pop(0)
         assert chosen.startswith("Chosen period: ") and period_in(chosen) == period
         assert chosen.endswith(" is too short.") == (period < shortest)
     if period and period < shortest:
         outcome = "too short"
+    elif slots and (missed := missed_slots(network, grid or 1, int(used), slots)):
+        audit_missed(missed, used, sections.pop(0))
+        outcome = "missed slots"
     else:
         report = {"Timetable": sections.pop(0), "Slack": sections.pop(0)}
-        used = period or shortest
-        departures = audit_timetable(flights_in(listed), network, used, report, grid or 1)
+        departures = audit_timetable(flights_in(listed), network, used, report, grid or 1, slots)
         if day and not audit_day(network, departures, used, day, sections.pop(0)):
             outcome = "no repetition"
     assert sections == [] and run.returncode == (0 if outcome == "published" else 4)
@@ -357,6 +382,22 @@ def audit_random_changes(network):
     return audit(network, added, dropped=rng.choices(list(network), k=rng.randint(0, 3)))
 
 
+def audit_random_options(slot_count=0):
+    small = random_network(5, rng.randint(1, 9), most_minutes=rng.choice([9, 200]), least_back=0)
+    grid = rng.choice([None, None, 1, 5, 7, 15, 60, 1440])
+    step = grid or 1
+    steps = rng.randint(1, rng.choice([10, 100, 400]) // step + 1)
+    period = steps * step if not grid or rng.random() < 0.5 else None
+    start = step * rng.randint(0, 600 // step)
+    day = rng.choice([None, (start, 1439), (start, rng.randint(start + 1, 1439))])
+    aircraft = [line for line, dependency in small.items() if dependency.kind == "aircraft"]
+    added = rng.choices(aircraft, k=rng.randint(0, 1)) if aircraft else []
+    dropped = rng.choices(list(small), k=rng.randint(0, 1))
+    flights = rng.choices(sorted(flights_in(small)), k=slot_count)
+    slots = {f: step * rng.randint(0, rng.choice([20, 400, 10080]) // step) for f in flights}
+    return audit_published(small, grid, period, day, added, dropped, slots=slots)[1]
+
+
 def audit_declared(network, most_rows=None):
     """Each what-if figure is compared with the period of an edited list that declares nothing."""
     declared = [*sorted(flights_in(network)), "Spare", "Spare"]
@@ -401,17 +442,7 @@ audit_declared(random_network(2_500, 25_000), most_rows=2)
 # Grids, chosen periods and days, in every mix and with changes. Each outcome has to be met.
 outcomes = Counter()
 for _ in range(600):
-    small = random_network(5, rng.randint(1, 9), most_minutes=rng.choice([9, 200]), least_back=0)
-    grid = rng.choice([None, None, 1, 5, 7, 15, 60, 1440])
-    step = grid or 1
-    steps = rng.randint(1, rng.choice([10, 100, 400]) // step + 1)
-    period = steps * step if not grid or rng.random() < 0.5 else None
-    start = step * rng.randint(0, 600 // step)
-    day = rng.choice([None, (start, 1439), (start, rng.randint(start + 1, 1439))])
-    aircraft = [line for line, dependency in small.items() if dependency.kind == "aircraft"]
-    added = rng.choices(aircraft, k=rng.randint(0, 1)) if aircraft else []
-    dropped = rng.choices(list(small), k=rng.randint(0, 1))
-    outcomes[audit_published(small, grid, period, day, added, dropped)[1]] += 1
+    outcomes[audit_random_options()] += 1
 assert len(outcomes) == 5 and min(outcomes.values()) >= 10, outcomes
 
 # Rounding takes these totals past 10^18, and the longest period multiplies the longest reach.
@@ -423,3 +454,13 @@ audit_published(random_network(20, 100, 10**16, most_back=10**16), grid=1000, pe
 large = random_network(2_500, 25_000, most_minutes=20)
 assert audit_published(large, grid=5, day=(0, 1439), most_rows=1)[1] == "published"
 assert audit_published(large, period=600, day=(360, 1320))[1] == "published"
+
+# The same with slots, which have one more outcome.
+outcomes = Counter(audit_random_options(slot_count=rng.randint(1, 3)) for _ in range(500))
+assert len(outcomes) == 6 and min(outcomes.values()) >= 10, outcomes
+
+assert audit_published(largest, grid=1440, slots={"a": 10080})[1] == "published"
+assert audit_published(largest, period=10**18, slots={"b": 10080})[1] == "missed slots"
+assert audit_published(large, period=600, slots={"F1000": 10080})[1] == "published"
+everywhere = dict.fromkeys(sorted(flights_in(large)), 60)
+assert audit_published(large, grid=5, most_rows=0, slots=everywhere)[1] == "missed slots"
