@@ -152,7 +152,10 @@ pub fn timetable_at(
   slots: Slots = Map(),
 ) -> Timetable? {
   proved require network.is_valid(max_added), has_no_deadlock(network.dependencies)
-  proved require period % grid == 0, every _, minute in slots { minute % grid == 0 }
+  proved require period % grid == 0
+  proved require every flight, minute in slots {
+    flight < network.flights.size and minute % grid == 0
+  }
 
   claim match result {
     some(timetable) =>

@@ -44,8 +44,12 @@ type Reader {
   total_back: Int = 0,
 }
 
-spec fn Reader.is_valid(self, lines_read: Int) -> Bool {
+spec fn Reader.has_known_keys(self) -> Bool {
   every _, flight in @flights_by_key { flight < @flights.size }
+}
+
+spec fn Reader.is_valid(self, lines_read: Int) -> Bool {
+  @has_known_keys()
     and names_known_flights(@dependencies, @flights.size)
     and @accounts_for_each_flight()
     and is_in_line_order(@dependencies)
@@ -86,8 +90,13 @@ fn Reader.add_line(edit self, line: Size, bytes: [u8]) {
 }
 
 fn Reader.declare(edit self, names: [Str]) {
+  spec was_valid = (old self).has_known_keys() and (old self).accounts_for_each_flight()
+  claim if was_valid and succeeds { @has_known_keys() and @accounts_for_each_flight() }
+
   if names.is_empty() { fail Mistake.no_names }
   for name in names {
+    invariant if was_valid { @has_known_keys() and @accounts_for_each_flight() }
+
     flight = @flight_named(name)
     _ = @declared.add(flight)
   }
@@ -149,6 +158,11 @@ fn looks_like_several_lines(line: [u8]) -> Bool {
 }
 
 fn Reader.flight_named(edit self, name: Str) -> Flight {
+  claim if succeeds and (old self).has_known_keys() { @has_known_keys() and result < @flights.size }
+  claim if succeeds and @flights.size != (old @flights).size {
+    result == (old @flights).size and @flights.size == result + 1
+  }
+
   key = key_of(name) else fail Mistake.hidden_in_name
   if @flights_by_key.get(key) is some(known) { return known }
 
@@ -161,6 +175,9 @@ fn Reader.flight_named(edit self, name: Str) -> Flight {
 // Two spellings of one flight would silently break its circuit and give too short a period. So
 // case, joiners and the kind of a dash are ignored, and other invisible characters are refused.
 pub fn key_of(name: Str) -> Text? {
+  claim never panics
+  claim terminates
+
   spelling = plain_spelling(name)
   if spelling.is_empty() or spelling.char_list().any(is_hidden) { return none }
   unicode.name_key(spelling)

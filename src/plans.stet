@@ -4,7 +4,7 @@ import ./circuits { has_no_circuit, positions_around }
 import ./days { Day, Hours }
 import ./grids { Grid, Limit }
 import ./network { Dependency, Network, links, max_added, max_total }
-import ./optimality { is_too_short }
+import ./optimality { Rival, is_too_short }
 import ./slots { NamedSlot, Slots, is_assigned }
 import ./solver { Solution, has_no_deadlock }
 import ./timetable { Timetable }
@@ -86,6 +86,7 @@ pub spec fn Plan.is_right_for(self, network: Network) -> Bool {
     and @exact.solves(network.dependencies)
     and @exact.is_earliest_for(network)
     and @has_right_limit(network.dependencies)
+    and is_assigned(network.flights, @request.slots, @slots)
     and @has_right_schedule(network)
     and @has_right_day()
 }
@@ -188,3 +189,29 @@ fn make_plan(network: Network, take exact: Solution, request: Request, slots: Sl
 
 // The network works, but not as the planner asked.
 pub fn Plan.falls_short(self) -> Bool { @schedule is not :ready(_) or @day?.repetitions == 0 }
+
+// The planner could fly this one instead. It works at the same period, on any grid, from minute 0,
+// and each flight with a slot leaves exactly at it.
+pub spec fn Plan.allows(self, network: Network, timetable: Timetable, rival: Rival) -> Bool {
+  rival.meets(network.dependencies)
+    and rival.period * timetable.ticks_per_minute == timetable.period * rival.ticks_per_minute
+    and (if @request.grid is some(grid) { grids.is_on(grid, rival) })
+    and every time in rival.departures { time >= 0 }
+    and every flight, minute in @slots {
+      rival.departure(flight) == minute * rival.ticks_per_minute
+    }
+}
+
+pub proof fn slots_delay_no_flight_needlessly(network: Network, plan: Plan, rival: Rival) {
+  require plan.is_right_for(network)
+
+  claim if plan.schedule is :ready(timetable) and plan.allows(network, timetable, rival) {
+    rival.is_nowhere_ahead_of(timetable)
+  }
+}
+
+pub proof fn no_timetable_keeps_missed_slots(network: Network, plan: Plan, rival: Rival) {
+  require plan.is_right_for(network)
+
+  claim if plan.schedule is :misses_slots(earliest) { not plan.allows(network, earliest, rival) }
+}

@@ -204,7 +204,7 @@ fn Search.wait_within_repetition(edit self, flight: Flight) {
 
   for done, position in @arriving.of(flight) {
     invariant is_forest(@dependencies, @holders, @ranks) and @chains_follow_holders()
-    invariant @chains[flight].back == 0
+    invariant @chains[flight].back == 0 and @past_start(flight) >= 0
     invariant every at in @arriving.of(flight)[..done] {
       @dependencies[at].back > 0 or minutes_gained(@chains, @dependencies[at]) <= 0
     }

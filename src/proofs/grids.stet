@@ -143,7 +143,10 @@ proof fn earliest_is_on_the_grid(
   require can_round(dependencies),
     every d in all_rounded(dependencies, grid) { timetable.satisfies(d) }
   require is_earliest(all_rounded(dependencies, grid), slots, timetable)
-  require every _, minute in slots { minute % grid == 0 }
+  require every flight, minute in slots {
+    flight < timetable.departures.size and minute % grid == 0
+  }
+
   require timetable.ticks_per_minute == 1, timetable.period % grid == 0
 
   claim every time in timetable.departures { time % grid == 0 }

@@ -29,7 +29,8 @@ spec fn Search.works_at(self, period: Ratio) -> Bool {
 spec fn starting_period() -> Ratio { Ratio { minutes: Int.max_value(), repetitions: 1 } }
 
 proof fn works_at_the_start(search: Search) {
-  require search.chains_fit(), every chain in search.chains { chain.back == 0 }
+  require search.chains_fit(),
+    every f, chain in search.chains { chain.back == 0 and search.past_start(f) >= 0 }
   require every d in search.dependencies { d.back > 0 or minutes_gained(search.chains, d) <= 0 }
 
   claim search.works_at(starting_period())
@@ -70,7 +71,9 @@ proof fn works_after_holding(
   tight: Dependency,
   period: Ratio,
 ) {
-  require before.works_at(period), after.dependencies == before.dependencies
+  require before.works_at(period),
+    after.dependencies == before.dependencies,
+    after.slots == before.slots
   require is_shifted(before.chains, after.chains, held, tight),
     is_tight_at(before.chains, tight, period)
 

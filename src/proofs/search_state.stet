@@ -101,7 +101,7 @@ spec fn Search.is_current_except_around(self, flights: [Flight]) -> Bool {
 // The flights below this rank wait for all that they need within their own repetition, and nothing
 // else holds up any flight.
 spec fn Search.has_waited_below(self, rank: Int) -> Bool {
-  every chain in @chains { chain.back == 0 }
+  every flight, chain in @chains { chain.back == 0 and @past_start(flight) >= 0 }
     and every flight, holder in @holders { @ranks.of[flight] < rank or holder is none }
     and every d in @dependencies {
       if d.back == 0 and @ranks.of[d.to] < rank { minutes_gained(@chains, d) <= 0 }
@@ -218,7 +218,7 @@ proof fn still_a_forest(search: Search, held: [Flight], position: Size) {
 
 proof fn chains_still_follow(before: Search, after: Search, held: [Flight], position: Size) {
   require before.can_hold(held, position), before.chains_follow_holders()
-  require after.dependencies == before.dependencies
+  require after.dependencies == before.dependencies, after.slots == before.slots
   require after.holders == before.holders.with_item_at(held[0], position)
   require is_shifted(before.chains, after.chains, held, before.dependencies[position])
 
