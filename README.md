@@ -8,6 +8,7 @@ an aircraft or dropping a connection.
     tmp/timetable examples/shuttles.txt
     tmp/timetable examples/shuttles.txt --add-aircraft 6 --drop 9
     tmp/timetable examples/shuttles.txt --grid 5 --day 06:00-22:00
+    tmp/timetable examples/shuttles.txt --grid 5 --period 150 --slot BOM-BLR=60
 
 ## The list
 Write a line for each dependency, in a file or on standard input. It says that flight TO leaves at
@@ -42,7 +43,7 @@ declared, or the list is refused:
 
     timetable: line 4: DEL-BMO isn't declared
 
-A declared flight that no dependency names is in the timetable at minute 0.
+A declared flight that no dependency names is in the timetable at minute 0, or at its slot.
 
 **Without declarations, a typo still makes a new flight. A typo that spells another declared flight
 is never caught.**
@@ -89,6 +90,7 @@ would be left to limit the period.
 | `--grid G` | Makes every departure and the period a multiple of G minutes, from 1 to 1440 |
 | `--period P` | Repeats every P minutes, from 1 to 10^18 |
 | `--day 06:00-22:00` | Lists each flight's clock times between those two |
+| `--slot FLIGHT=MINUTE` | Makes that flight leave at that minute, from 0 to 10080 |
 | `--no-what-if` | Skips the last table |
 
 All of them can be mixed. The first two can be repeated, and apply first. They give the whole report
@@ -96,8 +98,8 @@ for the changed network.
 
 The exit code is 0 for a timetable, 1 if flights wait on each other in a circle within one
 repetition (the circle is printed), 2 for a mistake in the list or the options, 3 if output was
-lost, and 4 if the chosen period is too short or no repetition fits in the day. If its reader goes
-away, as with `| head`, it ends quietly with 141.
+lost, and 4 if the chosen period is too short, a slot can't be kept or no repetition fits in the day.
+If its reader goes away, as with `| head`, it ends quietly with 141.
 
 ## A timetable to publish
 With `--grid` or `--period`, times are whole minutes, and each flight leaves as early as it can from
@@ -143,10 +145,36 @@ Minute 0 of the first repetition is the start. Only whole repetitions are flown,
 every departure at or before the end. The same day is flown every day, so its repetitions times the
 period may not exceed 24 hours. If none fits, one line says so in place of the list.
 
+### With airport slots
+`--slot FLIGHT=MINUTE` makes a flight leave at that minute of the timetable, and again every period.
+So with `--day 06:00-22:00`, `--slot BOM-BLR=60` first leaves at 07:00. It needs `--grid` or
+`--period`. Repeat it for more flights, in any order, with one slot for each.
+
+FLIGHT is all that comes before the last `=`. It's any flight of the list, and is compared as names
+there are. MINUTE is a whole number from 0 to 10080, and a multiple of any G.
+
+Every other flight leaves as early as it can from minute 0, given the slots, so it may be that none
+leaves at minute 0. The timetable, the slack and the day show the new times. The periods, the
+circuits, the "As listed" line and the what-if table don't change.
+
+A slot may come before its flight can be ready, counting from minute 0 or from another slot. There's
+then no timetable, slack or day, and the exit code is 4. With `--grid 5 --slot BOM-DEL=180`, this
+takes their place:
+
+    Slots can't be kept: these flights aren't ready in time
+    Flight   Slot  Earliest
+    BOM-DEL   180       200
+
+Earliest is the first minute at which the flight could leave, at that period and on any grid, if no
+flight leaves before minute 0 or before its own slot.
+
 ### With no circuit
 Such a network has no shortest period, even on a grid. With `--grid` alone, its timetable works at
 any period, and `--day` is refused for want of `--period`. With `--period`, the report opens with
 "No circuit limits the period." An impossible network is reported as it is without these options.
+
+With `--grid` alone, slots have to work at any period too, even 0. If they don't, the report says to
+try `--period`.
 
 ## Speed
 On four cores, a random network of 2,500 flights and 25,000 dependencies takes 0.1 to 0.2 s, with
@@ -172,9 +200,12 @@ it's put into words. Between those, it's **proved** that:
   Its flights are then exactly the declared ones. A name that's called undeclared is the first such
   one, FROM before TO.
 - The timetable satisfies every dependency in every repetition, and would at any longer period. Each
-  slack is exactly the time to spare. That holds on a grid and at a chosen period too.
+  slack is exactly the time to spare. That holds on a grid, at a chosen period and with slots too.
 - Every flight has a time, none is before minute 0, and no other such timetable at that period, on
-  the same grid if there is one, lets any flight leave earlier.
+  the same grid and with the same slots if there are any, lets any flight leave earlier.
+- Each slot that was read goes to a flight of that name, which leaves exactly at it in any timetable
+  that's given. Slots are said not to be kept only if no timetable from minute 0 keeps them all at
+  that period, on the grid if there is one.
 - The critical circuit is a circuit of the listed dependencies, and the exact period equals its
   ratio. If none is given, the network has no circuit.
 - No circuit has a greater ratio, and no timetable works at a shorter period.
@@ -190,7 +221,8 @@ it's put into words. Between those, it's **proved** that:
   satisfy every dependency, across the night too.
 - The search for the periods, the timetable and the day's repetitions always ends, without overflow,
   in such an answer. That holds for every list that's accepted, with any aircraft added or
-  connections dropped. The one refusal is of a day with no chosen period and no circuit.
+  connections dropped, and any slots that are accepted. The one refusal is of a day with no chosen
+  period and no circuit.
 - The requested changes take out just the dropped lines, add 1 to BACK for each added aircraft, and
   keep every flight. They're refused exactly when one names a line with no connection, or adds an
   aircraft to crew or passengers. The answer that's reported is for the list with those changes.
@@ -210,6 +242,8 @@ These are **only tested**:
 - Reading the list's lines and the options, and refusing options that don't go together. It's proved
   only that an accepted list keeps its limits.
 - Which names are the same flight, so that each is in the timetable once, and which spelling is shown.
+- That a slot is refused only for a mistake, and which slots are listed when they can't be kept.
+- That slots don't change which circuit is shown.
 - That changing a dash, or declaring every flight, changes no period, time, slack or what-if figure.
 - Writing the answer out as text, and the exit codes. That includes which lines the what-if table
   shows, whether its figures are the grid's, which column a figure goes in, and the "As listed" line
@@ -220,4 +254,4 @@ These are **only tested**:
 The tests use examples, a model that tries every circuit and every period on a grid, and
 test/audit.py, which audits the built program's reports with exact fractions. The audit meets
 workable and impossible networks, those with no circuit, both kinds of change, every mix of grid,
-period and day, and lists with comments, blank lines and declarations.
+period, day and slots, and lists with comments, blank lines and declarations.
