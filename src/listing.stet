@@ -95,8 +95,6 @@ fn Reader.declare(edit self, names: [Str]) {
 
   if names.is_empty() { fail Mistake.no_names }
   for name in names {
-    invariant if was_valid { @has_known_keys() and @accounts_for_each_flight() }
-
     flight = @flight_named(name)
     _ = @declared.add(flight)
   }

@@ -164,6 +164,7 @@ pub proof fn an_effect_agrees_with_solving(
 
   period_is_the_greatest_ratio(dependencies, solution)
   if solution.critical is not none and effect is :period(shown) {
+    // The figure is no greater than the period.
     greatest_ratio_is_unique(dependencies, shown, solution.timetable.ratio())
 
     // And the other way round, so the two are equal.

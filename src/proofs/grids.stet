@@ -128,6 +128,8 @@ proof fn one_wait_moves(d: Dependency, grid: Grid, timetable: Timetable, period:
   claim wait(rival, d) >= d.minutes
 
   ticks = timetable.ticks_per_minute
+
+  // A longer period can only lengthen the wait.
   mul_monotonic(timetable.period, period * ticks, d.back)
   prove (wait(rival, d) + grid) * ticks > d.minutes * ticks
   multiples_add_up(grid, rival.departure(d.to), d.back, period, rival.departure(d.from))

@@ -210,6 +210,7 @@ proof fn effect_is_shared(
   prove every steps: List<Dependency> {
     if is_circuit(at_first, steps) { has_circuit_like(at_second, steps) }
   } by {
+    // From the first connection's edit to the second's, and below, back again.
     circuit_carries_over(dependencies, action, first, second, steps)
   }
 
