@@ -68,8 +68,8 @@ For `--grid`, `--period` and `--day`:
 - A report whose day has no repetition still has its what-if table.
 
 For `--slot`:
-- A bad value, a slot that's off the grid, or a slot with no `--grid` or `--period` is reported before
-  the list is read. An unknown flight, or two slots for one, comes after any mistake in the list.
+- A bad value, a slot that's off the grid, or a slot with no `--grid` or `--period` is reported
+  before the list is read. An unknown flight, or two slots for one, comes after the list's mistakes.
 - MINUTE is digits alone, with no sign. Space around FLIGHT is ignored.
 - A FLIGHT that starts with `-` has to be joined to the option, as in `--slot=-X=60`.
 - A slot isn't folded into one period. At a period of 120, leaving at 180 doesn't keep a slot at 60.
@@ -77,14 +77,14 @@ For `--slot`:
 For every list:
 - A flight is printed as the list first spells it, and flights that leave together come in the order
   in which the list first names them. A declaration counts for both.
-- Each flight leaves as early as it can from minute 0. Its time isn't folded into one period or one
-  day, so that BACK keeps the meaning that it has in the list.
+- Each flight without a slot leaves as early as it can from minute 0. Its time isn't folded into one
+  period or one day, so that BACK keeps the meaning that it has in the list.
 - Slack is measured in that timetable, so a connection off the critical circuit can have none too.
 - If several circuits tie, one is shown, starting from its first line in the list. The same goes for
   impossible circles, and on a grid. Declarations don't change which critical circuit is shown.
 - All flights share one period, even those that nothing connects.
 - Without `--period`, a network with no circuit gets a timetable that works at any period, and exits
-  with 0.
+  with 0, unless its slots can't be kept.
 - A list with no dependencies is refused, even if it declares flights.
 - Only a list's first mistake is reported, but an undeclared name comes after any other mistake,
   wherever that is. Within a line, an undeclared FROM comes before an undeclared TO.

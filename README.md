@@ -98,12 +98,12 @@ for the changed network.
 
 The exit code is 0 for a timetable, 1 if flights wait on each other in a circle within one
 repetition (the circle is printed), 2 for a mistake in the list or the options, 3 if output was
-lost, and 4 if the chosen period is too short, a slot can't be kept or no repetition fits in the day.
-If its reader goes away, as with `| head`, it ends quietly with 141.
+lost, and 4 if the chosen period is too short, a slot can't be kept or no repetition fits in the
+day. If its reader goes away, as with `| head`, it ends quietly with 141.
 
 ## A timetable to publish
-With `--grid` or `--period`, times are whole minutes, and each flight leaves as early as it can from
-minute 0. Slack is measured in the printed timetable, against MINUTES as listed.
+With `--grid` or `--period`, times are whole minutes, and each flight without a slot leaves as early
+as it can from minute 0. Slack is measured in the printed timetable, against MINUTES as listed.
 
 ### On a grid
 The exact period and its circuit still come first. `--grid 5` then adds the shortest period, 5 or
