@@ -194,42 +194,52 @@ rotation of equal legs, each of which reaches back one repetition:
 | 40,000 legs, with `--no-what-if` | 0.2 s | 33 s |
 
 ## How sure it is
-The proofs start at the dependencies and declarations that were read, and stop at the answer before
-it's put into words. Between those, it's **proved** that:
-- A list with dependencies and declarations is accepted exactly when each FROM and TO is declared.
-  Its flights are then exactly the declared ones. A name that's called undeclared is the first such
-  one, FROM before TO.
-- The timetable satisfies every dependency in every repetition, and would at any longer period. Each
-  slack is exactly the time to spare. That holds on a grid, at a chosen period and with slots too.
-- Every flight has a time, none is before minute 0, and no other such timetable at that period, on
-  the same grid and with the same slots if there are any, lets any flight leave earlier.
-- Each slot that was read goes to a flight of that name, which leaves exactly at it in any timetable
-  that's given. Slots are said not to be kept only if no timetable from minute 0 keeps them all at
-  that period, on the grid if there is one.
-- The critical circuit is a circuit of the listed dependencies, and the exact period equals its
-  ratio. If none is given, the network has no circuit.
+The proofs start once the list and the options have been read and handed on, and stop before the
+answer is put into words. Between those points, the following is **proved**.
+
+The period:
+- The critical circuit is made of listed dependencies, and the exact period equals its ratio. If a
+  workable network is given no critical circuit, it has no circuit at all.
 - No circuit has a greater ratio, and no timetable works at a shorter period.
-- A network is called impossible exactly when it has a circle within one repetition, and the circle
-  that's given is one.
-- On a grid, every departure and the period are multiples of G. Some timetable on the grid works at
-  the period that's called shortest, and none does at a shorter one of G or more. The grid's circuit
-  is a listed one, and none has a greater ratio once the minutes are rounded up.
-- The timetable has the chosen period, or else the shortest. A chosen period is called too short
-  only if no timetable works at it, on the grid if there is one.
+- A network is called impossible exactly when flights wait on each other in a circle within one
+  repetition, and such a circle is given.
+- On a grid, some timetable works at the period that's called shortest, and none does at a shorter
+  one of G or more. The grid's circuit is made of listed dependencies, and none has a greater ratio
+  once the minutes are rounded up.
+- A chosen period is called too short only if no timetable works at it, on the grid if there is one.
+
+The timetable, with any options:
+- It satisfies every dependency in every repetition, and would at any longer period. Each slack is
+  exactly the time to spare.
+- It has the chosen period, or else the shortest. On a grid, that and every departure are multiples
+  of G.
+- Every flight has a time, and none is before minute 0. No flight could leave earlier with the same
+  period, grid and slots, unless some flight left before minute 0.
+- A flight with a slot leaves exactly at it. The answer is "Slots can't be kept" only if no
+  timetable from minute 0 keeps them all, with that period and grid. A longer period may keep them.
 - The day has as many whole repetitions as leave by its end and take at most 24 hours. Each clock
   time is the start plus the flight's time in that repetition. Flown day after day, those times
   satisfy every dependency, across the night too.
+
+Added aircraft and dropped connections:
+- The answer is for the changed list. Just the dropped lines are gone, each added aircraft adds 1 to
+  its line's BACK, and every flight stays.
+- A change is refused exactly when it names a line with no connection, or adds an aircraft to crew
+  or passengers.
+- Each what-if figure is the shortest period of the list with that one change, on the grid if there
+  is one.
+- No set of changes lengthens the period, and one change off the critical circuit leaves it as it
+  is. The same goes for the period on a grid, and the grid's circuit.
+
+Declarations:
+- If a list declares flights and has no other mistake, it's accepted exactly when each FROM and TO
+  is declared. Its flights are then exactly the declared ones.
+- A refusal names the first undeclared flight, FROM before TO.
+
+Getting an answer:
 - The search for the periods, the timetable and the day's repetitions always ends, without overflow,
-  in such an answer. That holds for every list that's accepted, with any aircraft added or
-  connections dropped, and any slots that are accepted. The one refusal is of a day with no chosen
-  period and no circuit.
-- The requested changes take out just the dropped lines, add 1 to BACK for each added aircraft, and
-  keep every flight. They're refused exactly when one names a line with no connection, or adds an
-  aircraft to crew or passengers. The answer that's reported is for the list with those changes.
-- Each what-if figure is the period of the list with that one edit, even where one figure is shared
-  along an unbranched stretch. On a grid, it's that list's shortest period on the grid.
-- No change or set of changes lengthens the period, and one change off the critical circuit leaves
-  it as it is. The same goes for the period on a grid, and the grid's circuit.
+  for any list and options that are accepted. It refuses only a day with no chosen period and no
+  circuit.
 
 One step is **checked on every run**, and not proved to succeed. A library puts the flights in order
 or finds a circle among them. If it reported a false circle, failed its own check on the graph, or
@@ -241,6 +251,9 @@ Nothing is proved about time or memory.
 These are **only tested**:
 - Reading the list's lines and the options, and refusing options that don't go together. It's proved
   only that an accepted list keeps its limits.
+- That every option is handed on as it was given. The proofs wouldn't notice a lost `--slot`,
+  `--period` or `--drop`.
+- That the flights which count as declared are just those on the `declare` lines.
 - Which names are the same flight, so that each is in the timetable once, and which spelling is shown.
 - That a slot is refused only for a mistake, and which slots are listed when they can't be kept.
 - That slots don't change which circuit is shown.
