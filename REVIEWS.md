@@ -33,3 +33,49 @@ example" is examples/shuttles.txt.
 5. **Should one late slot shorten every flight's day?** Take the lines `aircraft A A 60 1` and
    `declare A B`, with `--grid 5 --day 06:00-22:00`. A flies 17 times. With `--slot B=900`, it flies
    only at 06:00 and 07:00, though nothing connects it to B, since only whole repetitions are flown.
+
+## 2027-01-08, a second review, of commit 0ecfc6c
+**One minor bug was found.**
+
+### Bug: a declaration can change which critical circuit is shown
+Input, with no options:
+
+    declare A C B D
+    aircraft A B 60 0
+    crew A C 60 0
+    aircraft B D 60 0
+    crew C D 60 0
+    aircraft D A 60 1
+
+- **The right answer** is the circuit of lines 2, 4 and 6, which is shown when line 1 is made a
+  comment. NOTES.md says: "Declarations don't change which critical circuit is shown."
+- **The program shows** lines 3, 5 and 6, both as the critical circuit and in the what-if table. So
+  declaring the flights points the planner at the crew in place of the aircraft. The circuits tie,
+  so the period, times, slack and what-if figures are still right.
+- It happens to the grid's circuit too. Make the crew's minutes 56 and 57, and use `--grid 5`.
+- With the declaration as the last line, the aircraft's circuit is shown, as it should be.
+
+### What was tried
+- 3,000 random networks of 2 to 12 aircraft rotations, joined by crews and passengers, half of them
+  on a grid. Periods, timetables and slots matched a new model. Each what-if figure matched both the
+  option and the same edit by hand. A sorted declaration on line 1 changed the circuit in two.
+- Each character of Unicode 14 in a name, against its other cases and its composed and decomposed
+  forms. Only the Turkish ı and I are two flights, as Unicode's default rules have it.
+- Named pipes, a writer that pauses for 12 s, standard input that's closed or partly read, a folder,
+  odd file names, and a report appended to its own list.
+- About 25,000 dependencies as an airline's day, one hub, a complete graph, and a trunk with feeders:
+  0.3 s at most. 2,400 slots take 0.2 s, 22,600 drops 3 s, and 25,000 lines between two flights 9 s.
+- The slowest was README.md's slow case at 500 equal legs, listed last leg first, with 24,000 more
+  dependencies downstream of its last flight: 31 s. With unequal legs, or first leg first, it's 1 s.
+
+### For the owner to decide
+These follow the five above. Neither breaks a rule of README.md or NOTES.md.
+
+6. **Should two ways to type an Indian name be one flight?** Take `aircraft कोटा B 170 0`,
+   `aircraft B काेटा 175 1` and `crew X X 60 1`. The first name's vowel is U+094B, and the second's
+   is U+093E U+0947, which can look the same. The period is 60 minutes, where 345 are needed, with
+   exit code 0. The same goes for Malayalam's ർ and Bengali's ৎ against their older spellings with a
+   joiner. A declaration catches it, though the planner may not see what's wrong with the name.
+7. **Should a second `--day` be refused?** On the example, a planner might ask for two waves with
+   `--period 150 --day 06:00-12:00 --day 16:00-22:00`. Only the evening is listed, with no warning,
+   since an option's last value is used.
