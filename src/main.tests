@@ -1086,6 +1086,7 @@ test "a slot that comes before its flight is ready gets no timetable, and exits 
     Slots can't be kept: these flights aren't ready in time
     Flight   Slot  Earliest
     BOM-DEL   169       170
+    No period can keep them all.
 
     What if: the shortest period, in minutes, after one change
     Line  Kind      From     To       Minutes  Back  Add aircraft  Drop
@@ -1104,10 +1105,16 @@ test "a slot that comes before its flight is ready gets no timetable, and exits 
 
 test "one slot can rule out another, and the period isn't lengthened to fit them" with scenarios {
   both = each("--slot DEL-BOM=0 --slot BOM-DEL=185", "--slot BOM-DEL=185 --slot DEL-BOM=0")
+  ending = """
+    Flight   Slot  Earliest
+    DEL-BOM     0        15
+    A longer period would keep them. Choose one with --period.
+
+    """
   with_tool(() => {
     shortest = run_command("--grid 5 --no-what-if {both}", input: round_trip)
     expect shortest.exit_code == 4 and not shortest.stdout.contains("Timetable")
-    expect shortest.stdout.ends_with("Flight   Slot  Earliest\nDEL-BOM     0        15\n")
+    expect shortest.stdout.ends_with(ending)
     expect run_command("--grid 5 --period 120 {both}", input: round_trip).exit_code == 0
   })
 }
@@ -1128,6 +1135,116 @@ test "with no circuit and no chosen period, a slot has to suit any period" with 
     expect run_command("{options} --period 110", input: input).exit_code == 0
     expect run_command("{options} --day 06:00-22:00", input: input)
       == refusal("--day needs --period, since no circuit limits the period")
+  })
+}
+
+test "missed slots that a longer period would keep say so" with scenarios {
+  stdout = """
+    Shortest period: 142 1/2 minutes (2:22 1/2)
+
+    Critical circuit: 285 minutes over 2 repetitions
+    Line  Kind      From     To       Minutes  Back
+       5  aircraft  BOM-BLR  BLR-BOM      140     0
+       6  aircraft  BLR-BOM  BOM-BLR      145     2
+
+    Shortest period on a 5-minute grid: 145 minutes (2:25)
+
+    Critical circuit on the grid: 285 minutes over 2 repetitions
+    Line  Kind      From     To       Minutes  Back  Rounded
+       5  aircraft  BOM-BLR  BLR-BOM      140     0  140
+       6  aircraft  BLR-BOM  BOM-BLR      145     2  145
+
+    Slots can't be kept: these flights aren't ready in time
+    Flight   Slot  Earliest
+    BOM-DEL   180       200
+    A longer period would keep them. Choose one with --period.
+
+    What if: the shortest period on the grid, in minutes, after one change
+    Line  Kind      From     To       Minutes  Back  Add aircraft  Drop
+       5  aircraft  BOM-BLR  BLR-BOM      140     0  125           125
+       6  aircraft  BLR-BOM  BOM-BLR      145     2  140           140
+    A change to any other line leaves the period as it is.
+
+    """
+  options = "--grid 5 --slot BOM-DEL=180"
+  with_tool(() => {
+    expect run_command(options, input: two_shuttles) == CommandResult { exit_code: 4, stdout }
+    expect run_command("{options} --period 155", input: two_shuttles).exit_code == 0
+  })
+}
+
+test "no period keeps the slots if one is out of reach, though another isn't" with scenarios {
+  input = "{round_trip}\npassengers DEL-BOM BOM-BLR 190 1"
+  stdout = """
+    Shortest period: 115 minutes (1:55)
+
+    Critical circuit: 345 minutes over 3 repetitions
+    Line  Kind      From     To       Minutes  Back
+       1  aircraft  DEL-BOM  BOM-DEL      170     0
+       2  aircraft  BOM-DEL  DEL-BOM      175     3
+
+    Chosen period: 120 minutes (2:00)
+
+    Slots can't be kept: these flights aren't ready in time
+    Flight   Slot  Earliest
+    BOM-BLR    60       100
+    BOM-DEL   199       200
+    No period can keep them all.
+
+    """
+  slots = "--slot DEL-BOM=30 --slot BOM-DEL=199 --slot BOM-BLR=60"
+  with_tool(() => {
+    expect run_command("--period 120 {slots} --day 06:00-22:00 --no-what-if", input: input)
+      == CommandResult { exit_code: 4, stdout }
+  })
+}
+
+test "the grid alone can put a slot out of reach of any period" with scenarios {
+  input = "crew A B 101 0\ncrew B C 101 0"
+  stdout = """
+    No circuit limits the period.
+
+    Slots can't be kept: these flights aren't ready in time
+    Flight  Slot  Earliest
+    C        205       210
+    No period can keep them all.
+
+    """
+  with_tool(() => {
+    expect run_command("--grid 5 --slot C=205", input: input)
+      == CommandResult { exit_code: 4, stdout }
+    expect run_command("--period 5 --slot C=205", input: input).exit_code == 0
+  })
+}
+
+test "an added aircraft can bring a slot within reach of a period" with scenarios {
+  (options, input) = ("--grid 5 --slot B=0", "aircraft A B 60 0")
+  stdout = """
+    As listed, no circuit limits the period. In this report:
+    - line 1 has one more aircraft
+
+    No circuit limits the period.
+
+    Slots can't be kept: these flights aren't ready in time
+    Flight  Slot  Earliest
+    B          0        60
+    That's for a timetable that works at any period. Choosing one with --period may help.
+
+    """
+  with_tool(() => {
+    expect run_command(options, input: input).stdout.ends_with("60\nNo period can keep them all.\n")
+    expect run_command("{options} --add-aircraft 1", input: input)
+      == CommandResult { exit_code: 4, stdout }
+  })
+}
+
+test "a longer period is advised even if it wouldn't fit the day, or is over the limit"
+    with scenarios {
+  huge = 1_000_000_000_000_000_000
+  options = "--period {huge} --day 06:00-22:00 --slot a=1 --slot b=0"
+  with_tool(() => {
+    expect run_command(options, input: "crew a b {huge} 1").stdout
+      .ends_with("1\nA longer period would keep them. Choose one with --period.\n")
   })
 }
 
