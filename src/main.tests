@@ -1,5 +1,9 @@
 // These tests run the real main on a simulated machine.
 import server/scenarios { CommandResult, run_command, start_command }
+import ./model
+import ./samples {
+  FewMinutes, FineGrid, Links, SlotSteps, lines_for, slots_of, workable_network_of,
+}
 
 const shuttle = """
   aircraft   DEL-BOM BOM-DEL 170 0
@@ -1245,6 +1249,39 @@ test "a longer period is advised even if it wouldn't fit the day, or is over the
   with_tool(() => {
     expect run_command(options, input: "crew a b {huge} 1").stdout
       .ends_with("1\nA longer period would keep them. Choose one with --period.\n")
+  })
+}
+
+test "no period is said to keep the slots exactly when the model finds none" (
+  links: Links,
+  grid: FineGrid,
+  given: SlotSteps,
+  extra_steps: FewMinutes?,
+) with scenarios {
+  (network, slots) = (workable_network_of(links), slots_of(given, grid))
+  if links.is_empty() { return }
+
+  shortest = model.shortest_on_grid(network, grid)
+  chosen = extra_steps.map(steps => (shortest else grid) + steps * grid)
+  var options = slots.map((flight, minute) => "--slot {network.flights[flight]}={minute}")
+  if chosen is some(period) { options.push("--period {period}") }
+  if grid > 1 or chosen is none { options.push("--grid {grid}") }
+
+  period = chosen else shortest else 0
+  advice = if not model.some_period_keeps(network, grid, slots) {
+    "No period can keep them all."
+  } else if period == 0 {
+    "That's for a timetable that works at any period. Choosing one with --period may help."
+  } else {
+    "A longer period would keep them. Choose one with --period."
+  }
+
+  input = "{lines_for(network).join("\n")}\ndeclare {network.flights.join(" ")}"
+  with_tool(() => {
+    finished = run_command("--no-what-if {options.join(" ")}", input: input)
+    is_missed = not model.keeps(network, grid, period, slots)
+    expect finished.exit_code == if is_missed { 4 } else { 0 }
+    expect (finished.stdout.lines().last() == advice) == is_missed
   })
 }
 

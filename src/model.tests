@@ -74,3 +74,18 @@ pub fn shortest_on_grid(network: Network, grid: Int) -> Int? {
   while earliest_on_grid(network, grid, period) is none { period += grid }
   period
 }
+
+pub fn keeps(network: Network, grid: Int, period: Int, slots: Slots) -> Bool {
+  times = earliest_on_grid(network, grid, period, slots) else return false
+  slots.all((flight, minute) => times[flight] == minute)
+}
+
+// Tries each period in turn, up to one that's longer than all the slots and minutes together.
+pub fn some_period_keeps(network: Network, grid: Int, slots: Slots) -> Bool {
+  longest = slots.values().sum() + network.dependencies.sum(d => d.minutes + grid) + grid
+  for steps in 1..=longest / grid {
+    if keeps(network, grid, steps * grid, slots) { return true }
+  }
+
+  false
+}

@@ -31,6 +31,13 @@ pub fn slots_of(steps: SlotSteps, grid: FineGrid) -> Slots {
   slots
 }
 
+// The dependencies as a planner would write them.
+pub fn lines_for(network: Network) -> List<Text> {
+  network.dependencies.map(d => {
+    "{d.kind.name} {network.flights[d.from]} {network.flights[d.to]} {d.minutes} {d.back}"
+  })
+}
+
 pub fn lines_of(dependencies: [Dependency]) -> List<Int> { dependencies.map(d => Int(d.line)) }
 
 // Makes a link reach back if it would otherwise close a circle within one repetition.

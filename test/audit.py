@@ -17,6 +17,13 @@ FILLERS = ["", "  \t", "# a comment", "#crew F0 F0 999 0"]
 IMPOSSIBLE = "the network is impossible"
 NO_CIRCUIT = "no circuit limits the period"
 
+# One of these follows the table of missed slots.
+NO_PERIOD = "No period can keep them all."
+LONGER_PERIOD = "A longer period would keep them. Choose one with --period."
+CHOOSE_PERIOD = (
+    "That's for a timetable that works at any period. Choosing one with --period may help."
+)
+
 rng = random.Random(1)
 
 
@@ -273,11 +280,16 @@ def missed_slots(network, step, period, slots):
     return [[f, str(minute), str(times[f])] for f, minute in slots.items() if times[f] > minute]
 
 
-def audit_missed(missed, period, section):
+def audit_missed(network, step, period, slots, section):
+    """Returns the advice. A period that dwarfs every slot and wait is as good as any."""
     assert section.startswith("Slots can't be kept: ")
-    table = rows(section)
-    assert period > 0 or "--period may help" in table.pop()[0]
-    assert sorted(table) == sorted(missed)
+    *table, [advice] = rows(section)
+    assert sorted(table) == sorted(missed_slots(network, step, period, slots))
+    if missed_slots(network, step, step * 10**30, slots):
+        assert advice == NO_PERIOD
+    else:
+        assert advice == (LONGER_PERIOD if period else CHOOSE_PERIOD)
+    return advice
 
 
 def audit_published(
@@ -330,9 +342,8 @@ def audit_published(
         assert chosen.endswith(" is too short.") == (period < shortest)
     if period and period < shortest:
         outcome = "too short"
-    elif slots and (missed := missed_slots(network, grid or 1, int(used), slots)):
-        audit_missed(missed, used, sections.pop(0))
-        outcome = "missed slots"
+    elif slots and missed_slots(network, grid or 1, int(used), slots):
+        outcome = audit_missed(network, grid or 1, int(used), slots, sections.pop(0))
     else:
         report = {"Timetable": sections.pop(0), "Slack": sections.pop(0)}
         departures = audit_timetable(flights_in(listed), network, used, report, grid or 1, slots)
@@ -455,12 +466,12 @@ large = random_network(2_500, 25_000, most_minutes=20)
 assert audit_published(large, grid=5, day=(0, 1439), most_rows=1)[1] == "published"
 assert audit_published(large, period=600, day=(360, 1320))[1] == "published"
 
-# The same with slots, which have one more outcome.
-outcomes = Counter(audit_random_options(slot_count=rng.randint(1, 3)) for _ in range(500))
-assert len(outcomes) == 6 and min(outcomes.values()) >= 10, outcomes
+# The same with slots, which have three more outcomes.
+outcomes = Counter(audit_random_options(slot_count=rng.randint(1, 3)) for _ in range(1500))
+assert len(outcomes) == 8 and min(outcomes.values()) >= 10, outcomes
 
 assert audit_published(largest, grid=1440, slots={"a": 10080})[1] == "published"
-assert audit_published(largest, period=10**18, slots={"b": 10080})[1] == "missed slots"
+assert audit_published(largest, period=10**18, slots={"b": 10080})[1] == NO_PERIOD
 assert audit_published(large, period=600, slots={"F1000": 10080})[1] == "published"
 everywhere = dict.fromkeys(sorted(flights_in(large)), 60)
-assert audit_published(large, grid=5, most_rows=0, slots=everywhere)[1] == "missed slots"
+assert audit_published(large, grid=5, most_rows=0, slots=everywhere)[1] == NO_PERIOD
