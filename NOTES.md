@@ -33,6 +33,7 @@ rules 6 and 8, the period is the exact one, and also the shortest on the grid if
     only if no such timetable works at it.
 11. Flown day after day, the day's departures satisfy every dependency, across the night too.
 12. In any timetable that I'm shown, a flight with a slot leaves exactly at its slot.
+13. I'm told that no period can keep my slots if, and only if, none can.
 
 ## Other rules
 The owner has settled these:

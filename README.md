@@ -164,9 +164,14 @@ takes their place:
     Slots can't be kept: these flights aren't ready in time
     Flight   Slot  Earliest
     BOM-DEL   180       200
+    A longer period would keep them. Choose one with --period.
 
 Earliest is the first minute at which the flight could leave, at that period and on any grid, if no
 flight leaves before minute 0 or before its own slot.
+
+The last line is "No period can keep them all." if no period, however long, keeps all of the slots
+together, with the same grid, added aircraft and drops. The day and the limit on `--period` play no
+part in that.
 
 ### With no circuit
 Such a network has no shortest period, even on a grid. With `--grid` alone, its timetable works at
@@ -174,7 +179,7 @@ any period, and `--day` is refused for want of `--period`. With `--period`, the 
 "No circuit limits the period." An impossible network is reported as it is without these options.
 
 With `--grid` alone, slots have to work at any period too, even 0. If they don't, the report says to
-try `--period`.
+try `--period`, unless no period can keep them.
 
 ## Speed
 On four cores, a random network of 2,500 flights and 25,000 dependencies takes 0.1 to 0.2 s, with
@@ -216,7 +221,9 @@ The timetable, with any options:
 - Every flight has a time, and none is before minute 0. No flight could leave earlier with the same
   period, grid and slots, unless some flight left before minute 0.
 - A flight with a slot leaves exactly at it. The answer is "Slots can't be kept" only if no
-  timetable from minute 0 keeps them all, with that period and grid. A longer period may keep them.
+  timetable from minute 0 keeps them all, with that period and grid.
+- It's then found that no period can keep them exactly when no such timetable does, at any period.
+  Otherwise one does, and its period is longer than the one that was tried.
 - The day has as many whole repetitions as leave by its end and take at most 24 hours. Each clock
   time is the start plus the flight's time in that repetition. Flown day after day, those times
   satisfy every dependency, across the night too.
@@ -259,8 +266,8 @@ These are **only tested**:
 - That slots don't change which circuit is shown.
 - That changing a dash, or declaring every flight, changes no period, time, slack or what-if figure.
 - Writing the answer out as text, and the exit codes. That includes which lines the what-if table
-  shows, whether its figures are the grid's, which column a figure goes in, and the "As listed" line
-  above a changed network's report.
+  shows, whether its figures are the grid's, which column a figure goes in, which line of advice
+  follows missed slots, and the "As listed" line above a changed network's report.
 - That rounding a what-if figure up to the grid doesn't overflow.
 - That a circuit is shown from its first line, and takes no line twice.
 

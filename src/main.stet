@@ -28,6 +28,7 @@ import ./slots
 // With --grid or --period, --slot fixes a flight's minute, and the rest leave as early as they can.
 // MINUTE is from 0 to 10080, and a multiple of any G. A day starts at minute 0.
 // If a flight can't be ready by its slot, there's no timetable, and the exit code is 4.
+// The report then says whether a longer period would keep the slots, or no period can.
 data Options {
   file: cli.FileOrDash?,
   add_aircraft: List<Size>,     // add an aircraft at the connection on this line of the list

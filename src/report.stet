@@ -4,7 +4,7 @@ import ./changes { Action, Change, Effect }
 import ./days { Day, as_clock }
 import ./grids { Grid, Limit }
 import ./network { Count, Dependency, Flight, Network, max_added }
-import ./plans { Answer, Plan }
+import ./plans { Answer, Miss, Plan }
 import ./ratio { Ratio }
 import ./slots { Slots }
 import ./solver { has_no_deadlock }
@@ -63,7 +63,7 @@ fn workable(network: Network, plan: Plan, with_effects: Bool) -> Text {
       sections.push(slack_section(network, timetable))
       if plan.day is some(day) { sections.push(day_section(network, timetable, day)) }
     }
-    :misses_slots(earliest) => sections.push(missed_section(network, plan.slots, earliest))
+    :misses_slots(miss) => sections.push(missed_section(network, plan.slots, miss))
     :too_short => {}
   }
 
@@ -122,19 +122,28 @@ fn timetable_section(network: Network, timetable: Timetable) -> Text {
   "Timetable: each flight leaves at this time, and again every period\n" + format_table(rows, [])
 }
 
-fn missed_section(network: Network, slots: Slots, earliest: Timetable) -> Text {
+fn missed_section(network: Network, slots: Slots, miss: Miss) -> Text {
   var rows: List<List<Text>> = [["Flight", "Slot", "Earliest"]]
-  for flight in in_order(earliest) {
-    time = earliest.departures[flight]
+  for flight in in_order(miss.earliest) {
+    time = miss.earliest.departures[flight]
     if slots.get(flight) is some(minute) and time > minute {
       rows.push([network.flights[flight], "{minute}", "{time}"])
     }
   }
 
-  hint = "That's for a timetable that works at any period. Choosing one with --period may help.\n"
   "Slots can't be kept: these flights aren't ready in time\n"
     + format_table(rows, [:left, :right, :right])
-    + if earliest.period == 0 { hint } else { "" }
+    + advice(miss)
+}
+
+fn advice(miss: Miss) -> Str {
+  if not miss.longer_period_helps {
+    "No period can keep them all.\n"
+  } else if miss.earliest.period == 0 {
+    "That's for a timetable that works at any period. Choosing one with --period may help.\n"
+  } else {
+    "A longer period would keep them. Choose one with --period.\n"
+  }
 }
 
 fn in_order(timetable: Timetable) -> List<Flight> {
