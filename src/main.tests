@@ -874,6 +874,31 @@ test "a day needs a period, and has to start on the grid" with scenarios {
   })
 }
 
+test "two waves of a day are refused" with scenarios {
+  options = "--period 150 --day 06:00-12:00 --day 16:00-22:00"
+  with_tool(() => {
+    expect run_command(options, input: two_shuttles)
+      == refusal("--day was given twice (see --help)")
+  })
+}
+
+test "a second grid, period or day is refused by name, before the list is read" with scenarios {
+  (option, good, other, bad) = each(
+    ("--grid", "5", "10", "0"),
+    ("--period", "180", "190", "0"),
+    ("--day", "06:00-12:00", "16:00-22:00", "noon"),
+  )
+  (first, second) = each((good, good), (good, other), (bad, good), (good, bad))
+  joint = each(" ", "=")
+  rest = if option == "--grid" { "--period 180" } else { "--grid 5" }
+  file = each("shuttle", "missing")
+  with_tool(() => {
+    finished = run_command("{option} {first} {file} {rest} {option}{joint}{second}")
+    expect finished.exit_code == 2 and finished.stdout == ""
+    expect finished.stderr.starts_with("timetable: {option} ")
+  })
+}
+
 const round_trip = "aircraft DEL-BOM BOM-DEL 170 0\naircraft BOM-DEL DEL-BOM 175 3"
 
 test "a slot moves its flight in the timetable, the slack and the day" with scenarios {
