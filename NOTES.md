@@ -34,6 +34,7 @@ rules 6 and 8, the period is the exact one, and also the shortest on the grid if
 11. Flown day after day, the day's departures satisfy every dependency, across the night too.
 12. In any timetable that I'm shown, a flight with a slot leaves exactly at its slot.
 13. I'm told that no period can keep my slots if, and only if, none can.
+14. No grid, period or day that I give is silently ignored.
 
 ## Other rules
 The owner has settled these:
@@ -57,7 +58,6 @@ For `--grid`, `--period` and `--day`:
 - A mistake in these options is reported before the list is read, so even if the network is
   impossible. Only `--day` with no `--period` for a network with no circuit is found later, once
   `--add-aircraft` and `--drop` have been applied.
-- If one of them is given twice, its last value is used.
 - The limit of 10^18 is on MINUTES as listed. Rounding may take a total or a period past it.
 - With `--grid` alone, a network with no circuit gets the earliest grid timetable at a period of 0,
   and its slack is measured there. That's the sense in which rule 9 holds for it.

@@ -94,7 +94,8 @@ would be left to limit the period.
 | `--no-what-if` | Skips the last table |
 
 All of them can be mixed. The first two can be repeated, and apply first. They give the whole report
-for the changed network.
+for the changed network. `--slot` can be repeated too, but giving `--grid`, `--period` or `--day`
+twice is a mistake, even with equal values.
 
 The exit code is 0 for a timetable, 1 if flights wait on each other in a circle within one
 repetition (the circle is printed), 2 for a mistake in the list or the options, 3 if output was

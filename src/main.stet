@@ -20,6 +20,7 @@ import ./slots
 // If a list declares any flight, each FROM and TO must be declared.
 //
 // For a timetable to publish, use --grid, --period and --day, in any mix with the other options.
+// Each of the three may be given only once.
 // P, and the day's start in minutes from midnight, must be multiples of any G.
 // The day has as many whole repetitions as leave by its end, and take at most 24 hours.
 // It needs --grid or --period, and needs --period if no circuit limits the period.
@@ -68,7 +69,7 @@ fn main() -> u8 {
 
   claim before report.answer(shown, _, _) { changes.apply_all returned shown }
 
-  options = cli.read<Options>("timetable") catch e { return cli.report(e) }
+  options = cli.read<Options>("timetable", reject_repeats: true) catch e { return cli.report(e) }
   request = Request(options.grid, options.period, options.day, options.slot) catch e {
     return complain(exit_bad_input, e.message)
   }
