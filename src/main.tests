@@ -412,6 +412,74 @@ test "declarations don't change which of several tied circuits is shown" with sc
   })
 }
 
+test "a declaration above tied circuits orders the flights, but doesn't choose the circuit"
+    with scenarios {
+  input = """
+    declare A C B D
+    aircraft A B 60 0
+    crew A C 60 0
+    aircraft B D 60 0
+    crew C D 60 0
+    aircraft D A 60 1
+    """
+  stdout = """
+    Shortest period: 180 minutes (3:00)
+
+    Critical circuit: 180 minutes over 1 repetition
+    Line  Kind      From  To  Minutes  Back
+       2  aircraft  A     B        60     0
+       4  aircraft  B     D        60     0
+       6  aircraft  D     A        60     1
+
+    Timetable: each flight leaves at this time, and again every period
+    Flight  Minute  Time
+    A         0     0:00
+    C        60     1:00
+    B        60     1:00
+    D       120     2:00
+
+    Slack: the minutes that each connection has to spare
+    Line  Kind      From  To  Minutes  Back  Slack
+       2  aircraft  A     B        60     0  0
+       3  crew      A     C        60     0  0
+       4  aircraft  B     D        60     0  0
+       5  crew      C     D        60     0  0
+       6  aircraft  D     A        60     1  0
+
+    What if: the shortest period, in minutes, after one change
+    Line  Kind      From  To  Minutes  Back  Add aircraft  Drop
+       2  aircraft  A     B        60     0  180           180
+       4  aircraft  B     D        60     0  180           180
+       6  aircraft  D     A        60     1   90           any
+    A change to any other line leaves the period as it is.
+
+    """
+  with_tool(() => {
+    expect run_command("", input: input) == CommandResult { stdout }
+  })
+}
+
+test "a declaration doesn't choose among an impossible network's circles" with scenarios {
+  input = """
+    declare B A C
+    crew A B 60 0
+    crew A C 60 0
+    crew B A 60 0
+    crew C A 60 0
+    """
+  stdout = """
+    Impossible: these flights wait on each other within one repetition.
+    Line  Kind  From  To  Minutes  Back
+       2  crew  A     B        60     0
+       4  crew  B     A        60     0
+    One of these connections has to be dropped, or has to reach back a repetition.
+
+    """
+  with_tool(() => {
+    expect run_command("", input: input) == CommandResult { exit_code: 1, stdout }
+  })
+}
+
 test "a chosen period sets the timetable and the slack, and nothing else" with scenarios {
   chosen = """
     Chosen period: 180 minutes (3:00)
@@ -636,6 +704,60 @@ test "declarations don't change which circuit is shown when rounding makes a tie
     expect plain.contains("5-minute grid: 60 minutes") and plain.contains("What if")
     expect declared.cut_text("Timetable").0 == plain.cut_text("Timetable").0
     expect declared.cut_text("Slack:").1 == plain.cut_text("Slack:").1
+  })
+}
+
+test "a declaration above circuits that tie on the grid doesn't choose among them" with scenarios {
+  input = """
+    declare A C B D
+    aircraft A B 60 0
+    crew A C 56 0
+    aircraft B D 60 0
+    crew C D 57 0
+    aircraft D A 60 1
+    """
+  stdout = """
+    Shortest period: 180 minutes (3:00)
+
+    Critical circuit: 180 minutes over 1 repetition
+    Line  Kind      From  To  Minutes  Back
+       2  aircraft  A     B        60     0
+       4  aircraft  B     D        60     0
+       6  aircraft  D     A        60     1
+
+    Shortest period on a 5-minute grid: 180 minutes (3:00)
+
+    Critical circuit on the grid: 180 minutes over 1 repetition
+    Line  Kind      From  To  Minutes  Back  Rounded
+       2  aircraft  A     B        60     0  60
+       4  aircraft  B     D        60     0  60
+       6  aircraft  D     A        60     1  60
+
+    Timetable: each flight leaves at this time, and again every period
+    Flight  Minute  Time
+    A         0     0:00
+    C        60     1:00
+    B        60     1:00
+    D       120     2:00
+
+    Slack: the minutes that each connection has to spare
+    Line  Kind      From  To  Minutes  Back  Slack
+       2  aircraft  A     B        60     0  0
+       3  crew      A     C        56     0  4
+       4  aircraft  B     D        60     0  0
+       5  crew      C     D        57     0  3
+       6  aircraft  D     A        60     1  0
+
+    What if: the shortest period on the grid, in minutes, after one change
+    Line  Kind      From  To  Minutes  Back  Add aircraft  Drop
+       2  aircraft  A     B        60     0  180           180
+       4  aircraft  B     D        60     0  180           180
+       6  aircraft  D     A        60     1   90           any
+    A change to any other line leaves the period as it is.
+
+    """
+  with_tool(() => {
+    expect run_command("--grid 5", input: input) == CommandResult { stdout }
   })
 }
 
