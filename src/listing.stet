@@ -2,7 +2,8 @@
 // It may also say which flights there are, in lines such as `declare AI101 AI102`.
 import unicode
 import ./network {
-  Count, Dependency, Flight, Kind, Network, is_in_line_order, max_total, names_known_flights,
+  Count, Dependency, Flight, Kind, Network, is_in_line_order, is_numbered_in_order, max_total,
+  names_known_flights,
 }
 
 pub table Mistake | message: Str {
@@ -22,6 +23,7 @@ pub type Error = empty | on_line(line: Size, mistake: Mistake) | undeclared(line
 // Flights are numbered in the order in which they're first named.
 pub fn parse(input: [u8]) -> Network {
   claim if succeeds { result.is_valid(added_aircraft: 0) }
+  claim if succeeds { is_numbered_in_order(result.dependencies) }
   claim if succeeds { Reader.finish returned result }
 
   var reader = Reader {}

@@ -1,8 +1,10 @@
 // These tests run the real main on a simulated machine.
+import random
 import server/scenarios { CommandResult, run_command, start_command }
 import ./model
 import ./samples {
-  FewMinutes, FineGrid, Links, SlotSteps, lines_for, slots_of, workable_network_of,
+  FewMinutes, FineGrid, Link, Links, SlotSteps, lines_for, network_of, random_links, slots_of,
+  workable_network_of,
 }
 
 const shuttle = """
@@ -477,6 +479,39 @@ test "a declaration doesn't choose among an impossible network's circles" with s
     """
   with_tool(() => {
     expect run_command("", input: input) == CommandResult { exit_code: 1, stdout }
+  })
+}
+
+test "declaring every flight, anywhere and in any order, changes only the timetable's rows" (
+  seed: u64,
+) with scenarios {
+  var rng = random.new(seed)
+
+  // All routes forward between two flights tie, once they're rounded to any grid.
+  (grid, least_back) = (1 + rng.below(2), rng.below(2))
+  network = network_of((random_links(edit rng) + random_links(edit rng)).map(link => {
+    minutes = 2 * max(link.to - link.from, 1) - link.minutes % grid
+    back = if link.from < link.to { 0 } else { max(link.back % 2, least_back) }
+    Link { ..link, minutes, back }
+  }))
+
+  var lines = lines_for(network), names = network.flights + ["spare"]
+  rng.shuffle(edit names)
+  for name in names {
+    place = if rng.below(2) == 0 { 0 } else { rng.below(lines.size + 1) }
+    lines.insert(place, "declare {name}")
+  }
+
+  dropped = lines.find_where(line => not line.starts_with("declare")) else panic("none is listed")
+  options =
+    "{if grid > 1 { "--grid {grid}" } else { "" }} {["", "--drop {dropped + 1}"][rng.below(2)]}"
+  input = lines.join("\n")
+  with_tool(() => {
+    declared = run_command(options, input: input)
+    plain = run_command(options, input: input.replace("declare", "#"))
+    expect declared.exit_code == plain.exit_code and declared.stderr == ""
+    expect declared.stdout.cut_text("Timetable").0 == plain.stdout.cut_text("Timetable").0
+    expect declared.stdout.cut_text("Slack:").1 == plain.stdout.cut_text("Slack:").1
   })
 }
 

@@ -44,6 +44,19 @@ pub spec fn is_in_line_order(dependencies: [Dependency]) -> Bool {
   }
 }
 
+pub spec fn has_flight(dependencies: [Dependency], flight: Int) -> Bool {
+  any d in dependencies { d.from == flight or d.to == flight }
+}
+
+// Flights are numbered from 0 as the dependencies first name them, FROM before TO. Those numbers
+// decide among circuits that tie, so nothing else in a list may affect them.
+pub spec fn is_numbered_in_order(dependencies: [Dependency]) -> Bool {
+  every i, d in dependencies {
+    every lower in 0..d.from { has_flight(dependencies[..i], lower) }
+      and every lower in 0..d.to { lower == d.from or has_flight(dependencies[..i], lower) }
+  }
+}
+
 // The network could come from a list, with at most this many aircraft added.
 pub spec fn Network.is_valid(self, added_aircraft: Int) -> Bool {
   @is_within(added_aircraft, added_minutes: 0)
