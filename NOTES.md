@@ -35,6 +35,7 @@ rules 6 and 8, the period is the exact one, and also the shortest on the grid if
 12. In any timetable that I'm shown, a flight with a slot leaves exactly at its slot.
 13. I'm told that no period can keep my slots if, and only if, none can.
 14. No grid, period or day that I give is silently ignored.
+15. Declaring all of my flights never changes which circuit or circle I'm shown.
 
 ## Other rules
 The owner has settled these:
@@ -82,7 +83,7 @@ For every list:
   period or one day, so that BACK keeps the meaning that it has in the list.
 - Slack is measured in that timetable, so a connection off the critical circuit can have none too.
 - If several circuits tie, one is shown, starting from its first line in the list. The same goes for
-  impossible circles, and on a grid. Declarations don't change which critical circuit is shown.
+  impossible circles, and on a grid.
 - All flights share one period, even those that nothing connects.
 - Without `--period`, a network with no circuit gets a timetable that works at any period, and exits
   with 0, unless its slots can't be kept.

@@ -44,6 +44,8 @@ declared, or the list is refused:
     timetable: line 4: DEL-BMO isn't declared
 
 A declared flight that no dependency names is in the timetable at minute 0, or at its slot.
+Declarations count for a flight's spelling, and for the order of flights that leave together. They
+never change which circuit or circle is shown.
 
 **Without declarations, a typo still makes a new flight. A typo that spells another declared flight
 is never caught.**
@@ -243,6 +245,8 @@ Declarations:
 - If a list declares flights and has no other mistake, it's accepted exactly when each FROM and TO
   is declared. Its flights are then exactly the declared ones.
 - A refusal names the first undeclared flight, FROM before TO.
+- The search is given the flights in the order in which the dependencies first name them, whatever
+  is declared. Those with no connections come last.
 
 Getting an answer:
 - The search for the periods, the timetable and the day's repetitions always ends, without overflow,
@@ -264,7 +268,8 @@ These are **only tested**:
 - That the flights which count as declared are just those on the `declare` lines.
 - Which names are the same flight, so that each is in the timetable once, and which spelling is shown.
 - That a slot is refused only for a mistake, and which slots are listed when they can't be kept.
-- That slots don't change which circuit is shown.
+- That slots and declarations don't change which circuit or circle is shown.
+- The order of flights that leave together.
 - That changing a dash, or declaring every flight, changes no period, time, slack or what-if figure.
 - Writing the answer out as text, and the exit codes. That includes which lines the what-if table
   shows, whether its figures are the grid's, which column a figure goes in, which line of advice

@@ -5,6 +5,7 @@ import ./network {
   Count, Dependency, Flight, Kind, Network, is_in_line_order, is_numbered_in_order, max_total,
   names_known_flights,
 }
+import ./numbering { is_renumbering, renumber }
 
 pub table Mistake | message: Str {
   not_text        | "the line isn't UTF-8 text"
@@ -20,7 +21,6 @@ pub table Mistake | message: Str {
 
 pub type Error = empty | on_line(line: Size, mistake: Mistake) | undeclared(line: Size, name: Text)
 
-// Flights are numbered in the order in which they're first named.
 pub fn parse(input: [u8]) -> Network {
   claim if succeeds { result.is_valid(added_aircraft: 0) }
   claim if succeeds { is_numbered_in_order(result.dependencies) }
@@ -37,6 +37,7 @@ pub fn parse(input: [u8]) -> Network {
   reader.finish()
 }
 
+// Until it finishes, flights are numbered in the order in which any line first names them.
 type Reader {
   flights: List<Text> = [],
   flights_by_key: Map<Text, Flight> = Map(),
@@ -105,6 +106,7 @@ fn Reader.declare(edit self, names: [Str]) {
 // A name can only be found undeclared once every line is read, since a declaration may come last.
 fn Reader.finish(take self) -> Network {
   proved require @accounts_for_each_flight(), is_in_line_order(@dependencies)
+  proved require names_known_flights(@dependencies, @flights.size)
 
   spec reader = old self
   claim succeeds
@@ -113,7 +115,8 @@ fn Reader.finish(take self) -> Network {
         or every d in reader.dependencies { reader.declares_ends_of(d) }))
   claim if fails :undeclared(line, name) { reader.is_first_undeclared(line, name) }
   claim if succeeds {
-    result.flights == reader.flights and result.dependencies == reader.dependencies
+    is_renumbering(result, reader.flights, reader.dependencies)
+      and is_numbered_in_order(result.dependencies)
   }
 
   // A list that declares its flights has those, and no others.
@@ -132,7 +135,7 @@ fn Reader.finish(take self) -> Network {
     }
   }
 
-  Network { flights: @flights, dependencies: @dependencies }
+  renumber(@flights, @dependencies)
 }
 
 spec fn Reader.declares_ends_of(self, dependency: Dependency) -> Bool {

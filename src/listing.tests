@@ -3,6 +3,7 @@ import ./samples { Links }
 test "reads dependencies, and skips comments and blank lines" {
   expect parse("# shuttle\n\naircraft out home 160 0  # turn\n\tCrew home out 175 2") == Network {
     flights: ["out", "home"],
+    places: [0, 1],
     dependencies: [
       Dependency { line: 3, kind: :aircraft, from: 0, to: 1, minutes: 160, back: 0 },
       Dependency { line: 4, kind: :crew, from: 1, to: 0, minutes: 175, back: 2 },
@@ -14,7 +15,7 @@ test "a list reads back as it was written" (links: Links, has_gaps: Bool) {
   if links.is_empty() { return }
   gap = if has_gaps { " # crew x y 1 1\n\n" } else { "\n" }
   lines = links.map(link => "{link.kind.name} f{link.from} F{link.to} {link.minutes} {link.back}")
-  Network { flights, dependencies } = parse(lines.join(gap))
+  Network { flights, dependencies, .. } = parse(lines.join(gap))
 
   names = flights.map(name => name.lower_ascii())
   expect Set.of(names).size == names.size and dependencies.size == links.size
@@ -191,9 +192,17 @@ test "a declaration is checked as any other line is" {
   expect parse(concat(["declare a", [0xff]])) fails :on_line(1, :not_text)
 }
 
+// In the order in which the list first names them.
+fn names_in(network: Network) -> List<Text> {
+  var names: List<Text> = List.filled(network.flights.size, "")
+  for flight, name in network.flights { names[network.places[flight]] = name }
+  names
+}
+
 test "only a line's first word can make it a declaration" {
   expect parse("# declare a\ncrew declare b 1 0").flights == ["declare", "b"]
-  expect parse("declare declare crew 1 0\ncrew crew 1 1 0").flights == ["declare", "crew", "1", "0"]
+  expect names_in(parse("declare declare crew 1 0\ncrew crew 1 1 0"))
+    == ["declare", "crew", "1", "0"]
   expect parse("declared a b 1 0") fails :on_line(1, :unknown_kind)
 }
 
@@ -265,11 +274,11 @@ test "a list has each of its flights once, or is refused at its first undeclared
       if firsts.all(name => name.route != m.name.route) { firsts.push(m.name) }
     }
 
-    Network { flights, dependencies } = parse(input)
-    expect flights == firsts.map(name => name.written())
-    expect dependencies.flat_map(d => [
-      (d.line, firsts[d.from].route),
-      (d.line, firsts[d.to].route),
+    listed = parse(input)
+    expect names_in(listed) == firsts.map(name => name.written())
+    expect listed.dependencies.flat_map(d => [
+      (d.line, firsts[listed.places[d.from]].route),
+      (d.line, firsts[listed.places[d.to]].route),
     ]) == used.map(m => (m.line, m.name.route))
   }
 }

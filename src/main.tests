@@ -1221,6 +1221,18 @@ test "a flight with no connections, and an = in its name, may have a slot" with 
   })
 }
 
+test "a declaration spells and orders the day's flights, and those that miss their slots"
+    with scenarios {
+  input = "declare Spare c b a\ncrew A B 60 0\ncrew A C 60 0"
+  day = "Spare   06:00\na       06:05\nc       07:05\nb       07:05\n"
+  missed = "c          0        60\nb          5        60\nNo period can keep them all.\n"
+  with_tool(() => {
+    expect run_command("--period 90 --slot A=5 --day 06:00-08:00", input: input).stdout
+      .ends_with(day)
+    expect run_command("--period 90 --slot B=5 --slot C=0", input: input).stdout.ends_with(missed)
+  })
+}
+
 test "a slot can leave a day with no repetition" with scenarios {
   stdout = """
     Shortest period: 115 minutes (1:55)

@@ -31,7 +31,11 @@ pub data Dependency {
   back: Count,
 }
 
-pub data Network { flights: List<Text>, dependencies: List<Dependency> }
+pub data Network {
+  flights: List<Text>,
+  places: List<Size>,  // Each one's place in the order that the list names them, declarations too.
+  dependencies: List<Dependency>,
+}
 
 pub spec fn names_known_flights(dependencies: [Dependency], flight_count: Int) -> Bool {
   every d in dependencies { d.from < flight_count and d.to < flight_count }

@@ -113,7 +113,7 @@ fn in_words(period: Ratio) -> Text {
 
 fn timetable_section(network: Network, timetable: Timetable) -> Text {
   Timetable { departures, ticks_per_minute, .. } = timetable
-  flights = in_order(timetable)
+  flights = in_order(network, timetable)
   minutes = lined_up(flights.map(flight => as_minutes(departures[flight], ticks_per_minute)))
   hours = lined_up(flights.map(flight => as_hours(departures[flight], ticks_per_minute)))
 
@@ -124,7 +124,7 @@ fn timetable_section(network: Network, timetable: Timetable) -> Text {
 
 fn missed_section(network: Network, slots: Slots, miss: Miss) -> Text {
   var rows: List<List<Text>> = [["Flight", "Slot", "Earliest"]]
-  for flight in in_order(miss.earliest) {
+  for flight in in_order(network, miss.earliest) {
     time = miss.earliest.departures[flight]
     if slots.get(flight) is some(minute) and time > minute {
       rows.push([network.flights[flight], "{minute}", "{time}"])
@@ -146,8 +146,9 @@ fn advice(miss: Miss) -> Str {
   }
 }
 
-fn in_order(timetable: Timetable) -> List<Flight> {
-  List.filled_by(timetable.departures.size, f => Flight(f)).sorted_by(f => timetable.departures[f])
+fn in_order(network: Network, timetable: Timetable) -> List<Flight> {
+  flights = List.filled_by(timetable.departures.size, flight => Flight(flight))
+  flights.sorted_by(flight => (timetable.departures[flight], network.places[flight]))
 }
 
 fn slack_section(network: Network, timetable: Timetable) -> Text {
@@ -164,7 +165,7 @@ fn day_section(network: Network, timetable: Timetable, day: Day) -> Text {
   if day.repetitions == 0 { return "Day: no repetition fits {hours}.\n" }
 
   var rows: List<List<Text>> = [["Flight", "Departures"]]
-  for flight in in_order(timetable) {
+  for flight in in_order(network, timetable) {
     rows.push([network.flights[flight], day.departures(timetable, flight).map(as_clock).join(" ")])
   }
 

@@ -19,7 +19,11 @@ pub fn network_of(links: [Link]) -> Network {
     Dependency { line: i + 1, kind, from, to, minutes, back }
   })
 
-  Network { flights: ["a", "b", "c", "d", "e"], dependencies }
+  network_with(["a", "b", "c", "d", "e"], dependencies)
+}
+
+pub fn network_with(take flights: List<Text>, take dependencies: List<Dependency>) -> Network {
+  Network { places: List.filled_by(flights.size, place => Size(place)), flights, dependencies }
 }
 
 // Some flights' slots, in steps of a grid.
@@ -76,5 +80,5 @@ pub fn with_stops(network: Network, edit rng: random.Rng) -> Network {
     }
   }
 
-  Network { flights, dependencies: legs }
+  network_with(flights, legs)
 }

@@ -49,7 +49,7 @@ test "each flight leaves as early as it can, in a network of up to 60" (seed: u6
     Dependency { line: i + 1, kind: :crew, from, to, minutes: rng.below(minute_choices), back }
   })
 
-  network = Network { flights, dependencies }
+  network = samples.network_with(flights, dependencies)
   Proposal { period, departures, .. } = proposal_for(network)
   expect departures.map(time => Int(time))
     == model.earliest_departures(network, period.minutes, period.repetitions)
