@@ -1,14 +1,7 @@
 # Notes
 
 ## Open questions
-- **What should happen when a slot can't be kept?** The ticket doesn't say. A slot may come before
-  its flight can be ready, counting from minute 0 or from another slot. Any timetable would then
-  break rule 1 or rule 12, so for now it's treated like a period that's too short: there's no
-  timetable, slack or day, and the exit code is 4. The report lists each such slot, with the
-  earliest that its flight could leave. The period is never lengthened to make slots fit.
-- **Should `--grid` alone pick a period for slots, if there's no circuit?** For now it doesn't. That
-  timetable is for any period, so slots are tried at a period of 0. If they can't be kept there,
-  the report says to try `--period`.
+None.
 
 ## Rules that must always hold
 Rules 2 and 3 mean the exact period, which is the report's "Shortest period" with any options. In
@@ -47,6 +40,12 @@ The owner has settled these:
   it gets an exact answer, though the same edit by hand is refused: the one exception to rule 6.
 - A real critical circuit has some hundreds of legs at most, so today's search will do.
 - The check of a circle on each run is enough.
+- A slot that can't be kept gives no timetable, slack or day. The period is never lengthened for it.
+- A slot isn't folded into one period. At a period of 120, leaving at 180 doesn't keep a slot at 60.
+- With `--grid` alone and no circuit, slots are tried at a period of 0.
+- Only whole repetitions are flown, even if one late slot shortens every flight's day.
+- Without declarations, a typo gets no warning. Names that only look alike, such as two ways to type
+  an Indian vowel, are two flights.
 
 For declarations:
 - `declare` may be in any case. With no name after it, it's a mistake. Declared names are checked
@@ -74,7 +73,6 @@ For `--slot`:
   before the list is read. An unknown flight, or two slots for one, comes after the list's mistakes.
 - MINUTE is digits alone, with no sign. Space around FLIGHT is ignored.
 - A FLIGHT that starts with `-` has to be joined to the option, as in `--slot=-X=60`.
-- A slot isn't folded into one period. At a period of 120, leaving at 180 doesn't keep a slot at 60.
 
 For every list:
 - A flight is printed as the list first spells it, and flights that leave together come in the order
@@ -96,6 +94,7 @@ For every list:
   format character or ignorable, even an emoji's variation selector, or one of a few blank symbols.
 - The joiners U+200C and U+200D are allowed in a name, since Indian scripts spell words with them.
   Names that differ only by joiners are one flight.
+- A second `--no-what-if` is the same as one.
 - A flight stays in the timetable when `--drop` takes away its last connection.
 - Dropping a line twice is the same as once, and a dropped line stays dropped if an aircraft is
   added to it.

@@ -47,8 +47,9 @@ A declared flight that no dependency names is in the timetable at minute 0, or a
 Declarations count for a flight's spelling, and for the order of flights that leave together. They
 never change which circuit or circle is shown.
 
-**Without declarations, a typo still makes a new flight. A typo that spells another declared flight
-is never caught.**
+**Without declarations, a typo still makes a new flight, with no warning. Names that only look
+alike, such as two ways to type an Indian vowel, are two flights. A typo that spells another
+declared flight is never caught.**
 
 ## The report
 

@@ -102,6 +102,10 @@ test "accepts the joiners that Indian scripts spell words with" {
   expect parse("crew a {name} 1 0").flights == ["a", name]
 }
 
+test "names that only look alike are two flights" {
+  expect parse("crew क\u{94b}टा क\u{93e}\u{947}टा 1 1").flights.size == 2
+}
+
 test "a stray joiner doesn't make a second flight" {
   rotation = "aircraft AI101 AI102 170 0\naircraft AI102 AI101"
   expect parse("{rotation}{each("\u{200c}", "\u{200d}")} 175 1") == parse("{rotation} 175 1")
