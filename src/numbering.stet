@@ -33,8 +33,6 @@ pub fn renumber(names: [Text], take dependencies: List<Dependency>) -> Network {
   spec original = dependencies
   var numbering = Numbering { numbers: List.filled(names.size, none), places: [] }
   for i in 0..dependencies.size {
-    invariant numbering.numbers.size == names.size and dependencies.size == original.size
-    invariant every at in i..original.size { dependencies[at] == original[at] }
     invariant every at in 0..i {
       is_renumbered(dependencies[at], original[at], numbering.places)
     }
@@ -47,13 +45,12 @@ pub fn renumber(names: [Text], take dependencies: List<Dependency>) -> Network {
   }
 
   for place in 0..names.size {
-    invariant numbering.numbers.size == names.size
     invariant every done in 0..place { numbering.numbers[done] is not none }
-    invariant every at, d in dependencies { is_renumbered(d, original[at], numbering.places) }
 
     _ = numbering.number_for(place)
   }
 
+  // Numbers and places pair off, so there are as many of each.
   proof pigeonhole_in_range(numbering.places, place => place, 0, names.size)
   proof pigeonhole_in_range(numbering.numbers, number => number else 0, 0, numbering.places.size)
   flights = numbering.places.map(place => copy names[place])

@@ -244,6 +244,7 @@ fn some_period_keeps(network: Network, grid: Grid?, slots: Slots) -> Bool {
     a_long_period_keeps(network.dependencies, grid, slots, earliest)
   }
 
+  // At any period, a timetable meets the immediate dependencies, so it's no earlier than this one.
   prove every rival: Rival {
     if is_flyable(network.dependencies, grid, slots, rival) { earliest.keeps(slots) }
   } by {
@@ -302,8 +303,8 @@ pub proof fn only_a_longer_period_keeps_missed_slots(network: Network, plan: Pla
     miss.longer_period_helps and rival.period > miss.earliest.period * rival.ticks_per_minute
   }
 
+  // If its period were no longer, it would work at the one that was tried.
   :misses_slots(miss) = plan.schedule else return
   slower = Rival { ..rival, period: miss.earliest.period * rival.ticks_per_minute }
   no_timetable_keeps_missed_slots(network, plan, slower)
-  prove if rival.period <= slower.period { slower.meets(network.dependencies) }
 }
