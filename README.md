@@ -246,8 +246,8 @@ Declarations:
 - If a list declares flights and has no other mistake, it's accepted exactly when each FROM and TO
   is declared. Its flights are then exactly the declared ones.
 - A refusal names the first undeclared flight, FROM before TO.
-- The search is given the flights in the order in which the dependencies first name them, whatever
-  is declared. Those with no connections come last.
+- The search is given the flights in the order in which the listed dependencies first name them,
+  whatever is declared. Those that none names come last.
 
 Getting an answer:
 - The search for the periods, the timetable and the day's repetitions always ends, without overflow,
@@ -262,8 +262,8 @@ though those checks are proved to pass.
 Nothing is proved about time or memory.
 
 These are **only tested**:
-- Reading the list's lines and the options, and refusing options that don't go together. It's proved
-  only that an accepted list keeps its limits.
+- Reading the list's lines and the options, and refusing options that are given twice or don't go
+  together. It's proved only that an accepted list keeps its limits.
 - That every option is handed on as it was given. The proofs wouldn't notice a lost `--slot`,
   `--period` or `--drop`.
 - That the flights which count as declared are just those on the `declare` lines.
