@@ -83,22 +83,26 @@ declared flight is never caught.**
        6  aircraft  BLR-BOM  BOM-BLR      145     2  139           139
     A change to any other line leaves the period as it is.
 
+The period and the times are exact, so they may have fractions of a minute. Each flight leaves as
+early as it can from minute 0. Slack is measured in that timetable, so a connection off the critical
+circuit can have none too.
+
 In the last table, `-` marks a connection that isn't an aircraft's, and `any` means that no circuit
 would be left to limit the period.
 
 | Option | What it does |
 |-|-|
-| `--add-aircraft LINE` | Puts a spare aircraft at that connection, which adds 1 to its BACK |
-| `--drop LINE` | Leaves that connection out |
+| `--add-aircraft LINE` | Puts a spare aircraft on that `aircraft` line, which adds 1 to its BACK |
+| `--drop LINE` | Leaves that connection out, whatever its kind |
 | `--grid G` | Makes every departure and the period a multiple of G minutes, from 1 to 1440 |
 | `--period P` | Repeats every P minutes, from 1 to 10^18 |
 | `--day 06:00-22:00` | Lists each flight's clock times between those two |
 | `--slot FLIGHT=MINUTE` | Makes that flight leave at that minute, from 0 to 10080 |
 | `--no-what-if` | Skips the last table |
 
-All of them can be mixed. The first two can be repeated, and apply first. They give the whole report
-for the changed network. `--slot` can be repeated too, but giving `--grid`, `--period` or `--day`
-twice is a mistake, even with equal values.
+All of them can be mixed. The first two can be repeated, and apply first. They give the whole report,
+and the exit code, for the changed network. `--slot` can be repeated too, but giving `--grid`,
+`--period` or `--day` twice is a mistake, even with equal values.
 
 The exit code is 0 for a timetable, 1 if flights wait on each other in a circle within one
 repetition (the circle is printed), 2 for a mistake in the list or the options, 3 if output was
