@@ -1537,3 +1537,158 @@ test "a reader that goes away ends the tool with 141" with scenarios {
     expect process.wait_for_exit(1m) == 141
   })
 }
+
+test "README.md's first example runs as it's shown" with scenarios {
+  stdout = """
+    Shortest period: 142 1/2 minutes (2:22 1/2)
+
+    Critical circuit: 285 minutes over 2 repetitions
+    Line  Kind      From     To       Minutes  Back
+       5  aircraft  BOM-BLR  BLR-BOM      140     0
+       6  aircraft  BLR-BOM  BOM-BLR      145     2
+
+    Timetable: each flight leaves at this time, and again every period
+    Flight   Minute   Time
+    DEL-BOM    0      0:00
+    BOM-BLR   47 1/2  0:47 1/2
+    BLR-BOM  187 1/2  3:07 1/2
+    BOM-DEL  205      3:25
+
+    Slack: the minutes that each connection has to spare
+    Line  Kind        From     To       Minutes  Back  Slack
+       3  aircraft    DEL-BOM  BOM-DEL      170     0  35
+       4  aircraft    BOM-DEL  DEL-BOM      175     3  47 1/2
+       5  aircraft    BOM-BLR  BLR-BOM      140     0   0
+       6  aircraft    BLR-BOM  BOM-BLR      145     2   0
+       7  crew        BOM-DEL  DEL-BOM      205     3  17 1/2
+       8  passengers  DEL-BOM  BOM-BLR      190     1   0
+       9  passengers  BLR-BOM  BOM-DEL      160     1   0
+
+    What if: the shortest period, in minutes, after one change
+    Line  Kind      From     To       Minutes  Back  Add aircraft  Drop
+       5  aircraft  BOM-BLR  BLR-BOM      140     0  125           125
+       6  aircraft  BLR-BOM  BOM-BLR      145     2  139           139
+    A change to any other line leaves the period as it is.
+
+    """
+  with_tool(() => {
+    expect run_command("", input: two_shuttles) == CommandResult { stdout }
+  })
+}
+
+test "several aircraft on one line can mend an impossible network" with scenarios {
+  input = "aircraft DEL-BOM BOM-DEL 170 0\ncrew BOM-DEL DEL-BOM 176 0\n"
+  stdout = """
+    As listed, the network is impossible. In this report:
+    - line 1 has one more aircraft
+    - line 1 has one more aircraft
+    - line 1 has one more aircraft
+
+    Shortest period: 115 1/3 minutes (1:55 1/3)
+
+    Critical circuit: 346 minutes over 3 repetitions
+    Line  Kind      From     To       Minutes  Back
+       1  aircraft  DEL-BOM  BOM-DEL      170     3
+       2  crew      BOM-DEL  DEL-BOM      176     0
+
+    Timetable: each flight leaves at this time, and again every period
+    Flight   Minute  Time
+    BOM-DEL    0     0:00
+    DEL-BOM  176     2:56
+
+    Slack: the minutes that each connection has to spare
+    Line  Kind      From     To       Minutes  Back  Slack
+       1  aircraft  DEL-BOM  BOM-DEL      170     3  0
+       2  crew      BOM-DEL  DEL-BOM      176     0  0
+
+    What if: the shortest period, in minutes, after one change
+    Line  Kind      From     To       Minutes  Back  Add aircraft  Drop
+       1  aircraft  DEL-BOM  BOM-DEL      170     3  86 1/2        any
+       2  crew      BOM-DEL  DEL-BOM      176     0   -            any
+    A change to any other line leaves the period as it is.
+
+    """
+  with_tool(() => {
+    expect run_command("--add-aircraft 1 --add-aircraft 1 --add-aircraft 1", input: input)
+      == CommandResult { stdout }
+  })
+}
+
+test "a list may have a byte-order mark, CR LF, tabs and any case" with scenarios {
+  input =
+    "\u{feff}# feeders\r\n\r\nCREW AI101 AI102 90 1  # out\r\n\tPassengers ai102 AI103 45 0\r\n"
+  stdout = """
+    No circuit limits the period, so the timetable works at any period.
+    The slack shown is the least that each connection can have.
+
+    Timetable: each flight leaves at this time, and again every period
+    Flight  Minute  Time
+    AI101     0     0:00
+    AI102    90     1:30
+    AI103   135     2:15
+
+    Slack: the minutes that each connection has to spare
+    Line  Kind        From   To     Minutes  Back  Slack
+       3  crew        AI101  AI102       90     1  0
+       4  passengers  AI102  AI103       45     0  0
+
+    """
+  with_tool(() => {
+    expect run_command("", input: input) == CommandResult { stdout }
+  })
+}
+
+test "an added aircraft may take the BACK column past 10^18" with scenarios {
+  input = "aircraft A B 999999999999999999 0\naircraft B A 1 1000000000000000000\n"
+  stdout = """
+    As listed, the shortest period is 1 minute (0:01). In this report:
+    - line 2 has one more aircraft
+
+    Shortest period: 0 1000000000000000000/1000000000000000001 minutes (0:00 1000000000000000000/1000000000000000001)
+
+    Critical circuit: 1,000,000,000,000,000,000 minutes over 1,000,000,000,000,000,001 repetitions
+    Line  Kind      From  To             Minutes                 Back
+       1  aircraft  A     B   999999999999999999                    0
+       2  aircraft  B     A                    1  1000000000000000001
+
+    Timetable: each flight leaves at this time, and again every period
+    Flight  Minute              Time
+    A                        0                  0:00
+    B       999999999999999999  16666666666666666:39
+
+    Slack: the minutes that each connection has to spare
+    Line  Kind      From  To             Minutes                 Back  Slack
+       1  aircraft  A     B   999999999999999999                    0  0
+       2  aircraft  B     A                    1  1000000000000000001  0
+
+    """
+  with_tool(() => {
+    expect run_command("--add-aircraft 2 --no-what-if", input: input) == CommandResult { stdout }
+  })
+}
+
+test "a total that's too large, or an invisible character, is refused at its line" with scenarios {
+  with_tool(() => {
+    expect run_command("", input: "crew A B 1000000000000000000 1\ncrew B A 1 1\n")
+      == refusal("line 2: the MINUTES or BACK column adds up to more than 10^18")
+    expect run_command(
+      "",
+      input: "aircraft AI101 AI102 170 0\naircraft AI102 AI101\u{200b} 175 1\n",
+    ) == refusal("line 2: a flight's name has a control character or an invisible one")
+  })
+}
+
+test "an aircraft can't be added to a crew's line, even one that's dropped" with scenarios {
+  with_tool(() => {
+    expect run_command("--drop 2 --add-aircraft 2", input: "aircraft A B 170 0\ncrew B A 175 1\n")
+      == refusal("line 2 isn't an aircraft connection")
+  })
+}
+
+test "a second slot for a flight is refused by its declared spelling" with scenarios {
+  input = "declare Del-Bom BOM-DEL\n{round_trip}"
+  with_tool(() => {
+    expect run_command("--period 120 --slot DEL-BOM=10 --slot del\u{2013}bom=10", input: input)
+      == refusal("--slot is given twice for Del-Bom")
+  })
+}
