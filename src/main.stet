@@ -6,8 +6,9 @@ import ./changes { Change }
 import ./days { Hours }
 import ./grids { Grid }
 import ./listing
-import ./plans { ChosenPeriod, Request }
+import ./plans
 import ./report
+import ./requests { ChosenPeriod, Request }
 import ./slots
 
 // Finds the shortest period at which a network of flights can repeat.
