@@ -143,6 +143,13 @@ fn on_line(dependencies: [Dependency], line: Size) -> Dependency {
   dependencies[dependencies.partition_point(d => d.line < line)]
 }
 
+// Each slot is for one of the network's flights, and is on any grid.
+pub spec fn suits(network: Network, grid: Grid?, slots: Slots) -> Bool {
+  every flight, minute in slots {
+    flight < network.flights.size and if grid is some(step) { minute % step == 0 }
+  }
+}
+
 // The earliest timetable on the grid at this period, or none if that's too short. No flight leaves
 // before its slot, but one that isn't ready by then leaves after it.
 pub fn timetable_at(
@@ -152,10 +159,7 @@ pub fn timetable_at(
   slots: Slots = Map(),
 ) -> Timetable? {
   proved require network.is_valid(max_added), has_no_deadlock(network.dependencies)
-  proved require period % grid == 0
-  proved require every flight, minute in slots {
-    flight < network.flights.size and minute % grid == 0
-  }
+  proved require suits(network, grid, slots), period % grid == 0
 
   claim match result {
     some(timetable) =>

@@ -1,11 +1,14 @@
 // Works out all that a planner asked for, before it's put into words.
+part proofs/plans
+
 import graph
 import ./circuits { has_no_circuit, positions_around }
 import ./days { Day }
-import ./grids { Grid, Limit }
-import ./network { Count, Dependency, Network, links, max_added }
+import ./grids { Limit }
+import ./network { Dependency, Network, links, max_added }
 import ./optimality { Rival, is_too_short }
 import ./requests { Mistake, Request }
+import ./schedules { Schedule, can_keep, is_flyable }
 import ./slots { Slots, is_assigned }
 import ./solver { Solution, has_no_deadlock }
 import ./timetable { Timetable }
@@ -13,16 +16,6 @@ import ./timetable { Timetable }
 pub type Answer =
   | impossible(List<Dependency>)  // These wait on each other within one repetition.
   | workable(Plan)
-
-pub type Schedule =
-  | ready(Timetable)
-  | too_short  // No timetable works at the chosen period.
-  | misses_slots(Miss)
-
-pub data Miss {
-  earliest: Timetable,        // Even in this, some flight leaves after its slot.
-  longer_period_helps: Bool,  // If it's false, no period at all keeps the slots.
-}
 
 pub data Plan {
   request: Request,
@@ -126,20 +119,11 @@ fn make_plan(network: Network, take exact: Solution, request: Request, slots: Sl
     fail Mistake.day_without_period
   }
 
-  earliest = if request.grid is none and request.period is none {
-    exact.timetable
+  schedule: Schedule = if request.grid is none and request.period is none {
+    :ready(exact.timetable)
   } else {
     // With no circuit, the timetable for a period of 0 works at any period.
-    earliest_at(network, request.grid, request.period else on_grid?.period else 0, slots)
-  }
-
-  schedule: Schedule = match earliest {
-    none => :too_short
-    some(found) if is_on_time(found, slots) => :ready(found)
-    some(found) => :misses_slots(Miss {
-      earliest: found,
-      longer_period_helps: some_period_keeps(network, request.grid, slots),
-    })
+    schedules.at_period(network, request.grid, request.period else on_grid?.period else 0, slots)
   }
 
   var day: Day? = none
@@ -148,117 +132,5 @@ fn make_plan(network: Network, take exact: Solution, request: Request, slots: Sl
   Plan { request, slots, exact, on_grid, schedule, day }
 }
 
-fn earliest_at(network: Network, grid: Grid?, period: Count, slots: Slots) -> Timetable? {
-  proved require network.is_valid(max_added), has_no_deadlock(network.dependencies)
-  proved require suits(network, grid, slots), if grid is some(step) { period % step == 0 }
-
-  step = grid else return solver.timetable_at(network, period, slots)
-  grids.timetable_at(network, step, period, slots)
-}
-
-fn is_on_time(timetable: Timetable, slots: Slots) -> Bool {
-  slots.all((flight, minute) => timetable.departures[flight] == minute)
-}
-
-// Each slot is for one of the network's flights, and is on any grid.
-spec fn suits(network: Network, grid: Grid?, slots: Slots) -> Bool {
-  every flight, minute in slots {
-    flight < network.flights.size and if grid is some(step) { minute % step == 0 }
-  }
-}
-
-// It works, on any grid, from minute 0, and each flight with a slot leaves exactly at it.
-pub spec fn is_flyable(
-  dependencies: [Dependency],
-  grid: Grid?,
-  slots: Slots,
-  rival: Rival,
-) -> Bool {
-  rival.meets(dependencies)
-    and (if grid is some(step) { grids.is_on(step, rival) })
-    and every time in rival.departures { time >= 0 }
-    and every flight, minute in slots { rival.departure(flight) == minute * rival.ticks_per_minute }
-}
-
-// Some timetable keeps all of the slots, at some period, however long.
-pub spec fn can_keep(dependencies: [Dependency], grid: Grid?, slots: Slots) -> Bool {
-  any rival: Rival { is_flyable(dependencies, grid, slots, rival) }
-}
-
-// A long enough period meets every dependency that reaches back, and no period eases the others.
-fn some_period_keeps(network: Network, grid: Grid?, slots: Slots) -> Bool {
-  proved require network.is_valid(max_added), has_no_deadlock(network.dependencies)
-  proved require suits(network, grid, slots)
-
-  claim result == can_keep(network.dependencies, grid, slots)
-
-  immediate = Network { ..network, dependencies: network.dependencies.filter(d => d.back == 0) }
-  earliest = earliest_at(immediate, grid, 0, slots) else panic("the network is impossible")
-  proof if earliest.keeps(slots) {
-    a_long_period_keeps(network.dependencies, grid, slots, earliest)
-  }
-
-  // At any period, a timetable meets the immediate dependencies, so it's no earlier than this one.
-  prove every rival: Rival {
-    if is_flyable(network.dependencies, grid, slots, rival) { earliest.keeps(slots) }
-  } by {
-    prove is_flyable(immediate.dependencies, grid, slots, Rival { ..rival, period: 0 })
-  }
-
-  is_on_time(earliest, slots)
-}
-
-proof fn a_long_period_keeps(
-  dependencies: [Dependency],
-  grid: Grid?,
-  slots: Slots,
-  timetable: Timetable,
-) {
-  require timetable.repeats_every(0), timetable.keeps(slots)
-  require every d in dependencies { d.back > 0 or timetable.satisfies(d) }
-  require every time in timetable.departures { time >= 0 and time % (grid else 1) == 0 }
-
-  claim can_keep(dependencies, grid, slots)
-
-  // This period is on the grid, and longer than any departure and any MINUTES together.
-  period = (grid else 1) * (1 << 128)
-  departures = timetable.departures.map(time => Int(time))
-  prove is_flyable(dependencies, grid, slots, Rival { ticks_per_minute: 1, period, departures })
-}
-
 // The network works, but not as the planner asked.
 pub fn Plan.falls_short(self) -> Bool { @schedule is not :ready(_) or @day?.repetitions == 0 }
-
-// The planner could fly this one instead, at the same period.
-pub spec fn Plan.allows(self, network: Network, timetable: Timetable, rival: Rival) -> Bool {
-  is_flyable(network.dependencies, @request.grid, @slots, rival)
-    and rival.period * timetable.ticks_per_minute == timetable.period * rival.ticks_per_minute
-}
-
-pub proof fn slots_delay_no_flight_needlessly(network: Network, plan: Plan, rival: Rival) {
-  require plan.is_right_for(network)
-
-  claim if plan.schedule is :ready(timetable) and plan.allows(network, timetable, rival) {
-    rival.is_nowhere_ahead_of(timetable)
-  }
-}
-
-pub proof fn no_timetable_keeps_missed_slots(network: Network, plan: Plan, rival: Rival) {
-  require plan.is_right_for(network)
-
-  claim if plan.schedule is :misses_slots(miss) { not plan.allows(network, miss.earliest, rival) }
-}
-
-pub proof fn only_a_longer_period_keeps_missed_slots(network: Network, plan: Plan, rival: Rival) {
-  require plan.is_right_for(network)
-  require is_flyable(network.dependencies, plan.request.grid, plan.slots, rival)
-
-  claim if plan.schedule is :misses_slots(miss) {
-    miss.longer_period_helps and rival.period > miss.earliest.period * rival.ticks_per_minute
-  }
-
-  // If its period were no longer, it would work at the one that was tried.
-  :misses_slots(miss) = plan.schedule else return
-  slower = Rival { ..rival, period: miss.earliest.period * rival.ticks_per_minute }
-  no_timetable_keeps_missed_slots(network, plan, slower)
-}

@@ -4,8 +4,9 @@ import ./changes { Action, Change, Effect }
 import ./days { Day, as_clock }
 import ./grids { Grid, Limit }
 import ./network { Count, Dependency, Flight, Network, max_added }
-import ./plans { Answer, Miss, Plan }
+import ./plans { Answer, Plan }
 import ./ratio { Ratio }
+import ./schedules { Miss }
 import ./slots { Slots }
 import ./solver { has_no_deadlock }
 import ./times { as_hours, as_minutes, lined_up }
