@@ -4,10 +4,9 @@ import ./changes { Action, Change, Effect }
 import ./days { Day, as_clock }
 import ./grids { Grid, Limit }
 import ./network { Count, Dependency, Flight, Network, max_added }
-import ./plans { Answer, Plan }
+import ./plans { Answer, Period, Plan }
 import ./ratio { Ratio }
 import ./schedules { Miss }
-import ./slots { Slots }
 import ./solver { has_no_deadlock }
 import ./times { as_hours, as_minutes, lined_up }
 import ./timetable { Timetable }
@@ -64,7 +63,7 @@ fn workable(network: Network, plan: Plan, with_effects: Bool) -> Text {
       sections.push(slack_section(network, timetable))
       if plan.day is some(day) { sections.push(day_section(network, timetable, day)) }
     }
-    :misses_slots(miss) => sections.push(missed_section(network, plan.slots, miss))
+    :misses_slots(miss) => sections.push(missed_section(network, plan, miss))
     :too_short => {}
   }
 
@@ -76,15 +75,12 @@ fn workable(network: Network, plan: Plan, with_effects: Bool) -> Text {
 }
 
 fn period_section(network: Network, plan: Plan) -> Text {
-  circuit = plan.exact.critical else {
-    if plan.request.period is not none or plan.schedule is :misses_slots(_) {
-      return "No circuit limits the period.\n"
-    }
-
+  if plan.period is :any_at_all and plan.schedule is :ready(_) {
     return "No circuit limits the period, so the timetable works at any period.\n"
       + "The slack shown is the least that each connection can have.\n"
   }
 
+  circuit = plan.exact.critical else return "No circuit limits the period.\n"
   "Shortest period: {in_words(plan.exact.timetable.ratio())}\n\n"
     + "Critical circuit: {totals_in_words(circuit)}\n"
     + dependency_table(network, circuit, [])
@@ -123,24 +119,24 @@ fn timetable_section(network: Network, timetable: Timetable) -> Text {
   "Timetable: each flight leaves at this time, and again every period\n" + format_table(rows, [])
 }
 
-fn missed_section(network: Network, slots: Slots, miss: Miss) -> Text {
+fn missed_section(network: Network, plan: Plan, miss: Miss) -> Text {
   var rows: List<List<Text>> = [["Flight", "Slot", "Earliest"]]
   for flight in in_order(network, miss.earliest) {
     time = miss.earliest.departures[flight]
-    if slots.get(flight) is some(minute) and time > minute {
+    if plan.slots.get(flight) is some(minute) and time > minute {
       rows.push([network.flights[flight], "{minute}", "{time}"])
     }
   }
 
   "Slots can't be kept: these flights aren't ready in time\n"
     + format_table(rows, [:left, :right, :right])
-    + advice(miss)
+    + advice(plan.period, miss)
 }
 
-fn advice(miss: Miss) -> Str {
+fn advice(period: Period, miss: Miss) -> Str {
   if not miss.longer_period_helps {
     "No period can keep them all.\n"
-  } else if miss.earliest.period == 0 {
+  } else if period is :any_at_all {
     "That's for a timetable that works at any period. Choosing one with --period may help.\n"
   } else {
     "A longer period would keep them. Choose one with --period.\n"

@@ -19,6 +19,13 @@ pub proof fn no_timetable_keeps_missed_slots(network: Network, plan: Plan, rival
   require plan.is_right_for(network)
 
   claim if plan.schedule is :misses_slots(miss) { not plan.allows(network, miss.earliest, rival) }
+
+  // It would be no earlier than the earliest timetable, which already misses a slot.
+  :misses_slots(miss) = plan.schedule else return
+  if plan.allows(network, miss.earliest, rival) {
+    prove rival.competes_with(miss.earliest, network.dependencies, plan.slots)
+    prove rival.is_nowhere_ahead_of(miss.earliest) and miss.earliest.waits_for(plan.slots)
+  }
 }
 
 pub proof fn only_a_longer_period_keeps_missed_slots(network: Network, plan: Plan, rival: Rival) {
