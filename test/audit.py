@@ -409,6 +409,12 @@ def audit_random_options(slot_count=0):
     return audit_published(small, grid, period, day, added, dropped, slots=slots)[1]
 
 
+def audit_random_slot_with_no_circuit():
+    network = without_circuits(random_network(5, 20))
+    slots = {rng.choice(sorted(flights_in(network))): 5 * rng.randint(0, 60)}
+    return audit_published(network, grid=5, slots=slots)[1]
+
+
 def audit_declared(network, most_rows=None):
     """Each what-if figure is compared with the period of an edited list that declares nothing."""
     declared = [*sorted(flights_in(network)), "Spare", "Spare"]
@@ -416,62 +422,98 @@ def audit_declared(network, most_rows=None):
     assert audit(network, most_rows=most_rows, declared=declared) == audit(network, what_if=False)
 
 
-for _ in range(10):
-    audit(random_network(30, 150))
-    audit(random_network(30, 60, most_minutes=2))  # Many circuits tie.
-    audit(with_stops(random_network(4, 8)))
-    audit_random_changes(random_network(30, 60))
-    assert audit(without_circuits(random_network(30, 150))) == NO_CIRCUIT
-    assert audit(random_network(30, 150, least_back=0, most_back=1)) == IMPOSSIBLE
+def largest_rotation():
+    """Both of its columns are at the limit of 10^18, or next to it."""
+    return numbered([("aircraft", "a", "b", 10**18 - 1, 0), ("aircraft", "b", "a", 0, 10**18)])
 
-# In a small network, a few changes often lead to another kind of answer. Each way has to be met.
-ways = Counter()
-for _ in range(500):
-    small = random_network(4, rng.randint(1, 7), least_back=0)
-    answers = audit(small), audit_random_changes(small)
-    ways[tuple("a period" if isinstance(found, Fraction) else found for found in answers)] += 1
-assert len(ways) == 6 and min(ways.values()) >= 10, ways
 
-# Totals near the limit of 10^18, at it, and past it by added aircraft.
-audit(random_network(20, 100, most_minutes=10**16, most_back=10**16))
-audit(numbered([("crew", "a", "a", 10**18, 1), ("crew", "a", "b", 0, 10**18 - 1)]))
-largest = numbered([("aircraft", "a", "b", 10**18 - 1, 0), ("aircraft", "b", "a", 0, 10**18)])
-audit(largest)
-audit(largest, added=2 * list(largest))
+def check_each_shape_of_network():
+    for _ in range(10):
+        audit(random_network(30, 150))
+        audit(random_network(30, 60, most_minutes=2))  # Many circuits tie.
+        audit(with_stops(random_network(4, 8)))
+        audit_random_changes(random_network(30, 60))
+        assert audit(without_circuits(random_network(30, 150))) == NO_CIRCUIT
+        assert audit(random_network(30, 150, least_back=0, most_back=1)) == IMPOSSIBLE
 
-# A large airline's day, and one long rotation.
-audit(random_network(2_500, 25_000), most_rows=2)
-rotation = [("aircraft", f"F{i}", f"F{(i + 1) % 2_500}", 60 + i, 1) for i in range(2_500)]
-audit(numbered(rotation), most_rows=5)
 
-# Declarations give the flights another order, which matters most where circuits tie.
-for _ in range(100):
-    audit_declared(random_network(6, 10, most_minutes=2))
-    audit_declared(random_network(4, rng.randint(1, 7), least_back=0))
-audit_declared(random_network(2_500, 25_000), most_rows=2)
+def check_changes_that_lead_to_another_kind_of_answer():
+    """That's common in a small network. Each way has to be met."""
+    ways = Counter()
+    for _ in range(500):
+        small = random_network(4, rng.randint(1, 7), least_back=0)
+        answers = audit(small), audit_random_changes(small)
+        ways[tuple("a period" if isinstance(found, Fraction) else found for found in answers)] += 1
+    assert len(ways) == 6 and min(ways.values()) >= 10, ways
 
-# Grids, chosen periods and days, in every mix and with changes. Each outcome has to be met.
-outcomes = Counter()
-for _ in range(600):
-    outcomes[audit_random_options()] += 1
-assert len(outcomes) == 5 and min(outcomes.values()) >= 10, outcomes
 
-# Rounding takes these totals past 10^18, and the longest period multiplies the longest reach.
-audit_published(largest, grid=1440, added=list(largest))
-audit_published(largest, period=10**18, day=(0, 1439))
-audit_published(numbered([("aircraft", "a", "a", 10**18, 1)]), grid=1439)
-audit_published(random_network(20, 100, 10**16, most_back=10**16), grid=1000, period=10**18)
+def check_declarations():
+    """They reorder the timetable's rows, and change no figure, even where circuits tie."""
+    for _ in range(100):
+        audit_declared(random_network(6, 10, most_minutes=2))
+        audit_declared(random_network(4, rng.randint(1, 7), least_back=0))
 
-large = random_network(2_500, 25_000, most_minutes=20)
-assert audit_published(large, grid=5, day=(0, 1439), most_rows=1)[1] == "published"
-assert audit_published(large, period=600, day=(360, 1320))[1] == "published"
 
-# The same with slots, which have three more outcomes.
-outcomes = Counter(audit_random_options(slot_count=rng.randint(1, 3)) for _ in range(1500))
-assert len(outcomes) == 8 and min(outcomes.values()) >= 10, outcomes
+def check_every_mix_of_grid_period_day_and_changes():
+    outcomes = Counter(audit_random_options() for _ in range(600))
+    assert len(outcomes) == 5 and min(outcomes.values()) >= 10, outcomes
 
-assert audit_published(largest, grid=1440, slots={"a": 10080})[1] == "published"
-assert audit_published(largest, period=10**18, slots={"b": 10080})[1] == NO_PERIOD
-assert audit_published(large, period=600, slots={"F1000": 10080})[1] == "published"
-everywhere = dict.fromkeys(sorted(flights_in(large)), 60)
-assert audit_published(large, grid=5, most_rows=0, slots=everywhere)[1] == NO_PERIOD
+
+def check_every_mix_with_slots():
+    outcomes = Counter(audit_random_options(slot_count=rng.randint(1, 3)) for _ in range(1500))
+
+    # Those draws seldom have a grid alone, no circuit, and a slot that only a period can keep.
+    outcomes.update(audit_random_slot_with_no_circuit() for _ in range(60))
+    assert len(outcomes) == 8 and min(outcomes.values()) >= 10, outcomes
+
+
+def check_the_largest_totals():
+    """These are near the limit of 10^18, at it, and past it by added aircraft."""
+    largest = largest_rotation()
+    audit(random_network(20, 100, most_minutes=10**16, most_back=10**16))
+    audit(numbered([("crew", "a", "a", 10**18, 1), ("crew", "a", "b", 0, 10**18 - 1)]))
+    audit(largest)
+    audit(largest, added=2 * list(largest))
+
+
+def check_the_largest_totals_with_options():
+    """Rounding takes them past 10^18, and the longest period multiplies the longest reach."""
+    largest = largest_rotation()
+    audit_published(largest, grid=1440, added=list(largest))
+    audit_published(largest, period=10**18, day=(0, 1439))
+    audit_published(numbered([("aircraft", "a", "a", 10**18, 1)]), grid=1439)
+    audit_published(random_network(20, 100, 10**16, most_back=10**16), grid=1000, period=10**18)
+    assert audit_published(largest, grid=1440, slots={"a": 10080})[1] == "published"
+    assert audit_published(largest, period=10**18, slots={"b": 10080})[1] == NO_PERIOD
+
+
+def check_one_long_rotation():
+    rotation = [("aircraft", f"F{i}", f"F{(i + 1) % 2_500}", 60 + i, 1) for i in range(2_500)]
+    audit(numbered(rotation), most_rows=5)
+
+
+def check_a_large_airline():
+    audit(random_network(2_500, 25_000), most_rows=2)
+    audit_declared(random_network(2_500, 25_000), most_rows=2)
+
+
+def check_a_large_airline_with_options():
+    large = random_network(2_500, 25_000, most_minutes=20)
+    assert audit_published(large, grid=5, day=(0, 1439), most_rows=1)[1] == "published"
+    assert audit_published(large, period=600, day=(360, 1320))[1] == "published"
+    assert audit_published(large, period=600, slots={"F1000": 10080})[1] == "published"
+    everywhere = dict.fromkeys(sorted(flights_in(large)), 60)
+    assert audit_published(large, grid=5, most_rows=0, slots=everywhere)[1] == NO_PERIOD
+
+
+if __name__ == "__main__":
+    check_each_shape_of_network()
+    check_changes_that_lead_to_another_kind_of_answer()
+    check_declarations()
+    check_every_mix_of_grid_period_day_and_changes()
+    check_every_mix_with_slots()
+    check_the_largest_totals()
+    check_the_largest_totals_with_options()
+    check_one_long_rotation()
+    check_a_large_airline()
+    check_a_large_airline_with_options()
