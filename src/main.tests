@@ -1,52 +1,17 @@
 // These tests run the real main on a simulated machine.
 import random
 import server/scenarios { CommandResult, run_command, start_command }
+import ./command/lists {
+  bare_rotation, crewed_report, crewed_shuttle, goa_and_delhi, readme_example,
+}
 import ./model
 import ./samples {
   FewMinutes, FineGrid, Link, Links, SlotSteps, lines_for, network_of, random_links, slots_of,
   workable_network_of,
 }
 
-const shuttle = """
-  aircraft   DEL-BOM BOM-DEL 170 0
-  aircraft   BOM-DEL DEL-BOM 175 2
-  crew       DEL-BOM BOM-DEL 160 0
-  crew       BOM-DEL DEL-BOM 200 3
-  passengers DEL-BOM BOM-GOI 190 1
-  """
-
-const shuttle_report = """
-  Shortest period: 172 1/2 minutes (2:52 1/2)
-
-  Critical circuit: 345 minutes over 2 repetitions
-  Line  Kind      From     To       Minutes  Back
-     1  aircraft  DEL-BOM  BOM-DEL      170     0
-     2  aircraft  BOM-DEL  DEL-BOM      175     2
-
-  Timetable: each flight leaves at this time, and again every period
-  Flight   Minute   Time
-  DEL-BOM    0      0:00
-  BOM-GOI   17 1/2  0:17 1/2
-  BOM-DEL  170      2:50
-
-  Slack: the minutes that each connection has to spare
-  Line  Kind        From     To       Minutes  Back  Slack
-     1  aircraft    DEL-BOM  BOM-DEL      170     0    0
-     2  aircraft    BOM-DEL  DEL-BOM      175     2    0
-     3  crew        DEL-BOM  BOM-DEL      160     0   10
-     4  crew        BOM-DEL  DEL-BOM      200     3  147 1/2
-     5  passengers  DEL-BOM  BOM-GOI      190     1    0
-
-  What if: the shortest period, in minutes, after one change
-  Line  Kind      From     To       Minutes  Back  Add aircraft  Drop
-     1  aircraft  DEL-BOM  BOM-DEL      170     0  167 1/2       167 1/2
-     2  aircraft  BOM-DEL  DEL-BOM      175     2  123 1/3       123 1/3
-  A change to any other line leaves the period as it is.
-
-  """
-
 fn with_tool(scene: fn()) {
-  scenarios.run(main, autostart: false, files: [("shuttle", shuttle)], scene)
+  scenarios.run(main, autostart: false, files: [("crewed.txt", crewed_shuttle)], scene)
 }
 
 fn refusal(message: Str) -> CommandResult {
@@ -55,10 +20,10 @@ fn refusal(message: Str) -> CommandResult {
 
 test "reads a file, or standard input" with scenarios {
   with_tool(() => {
-    expected = CommandResult { stdout: shuttle_report }
-    expect run_command("shuttle") == expected
-    expect run_command("", input: shuttle) == expected
-    expect run_command("-", input: shuttle) == expected
+    expected = CommandResult { stdout: crewed_report }
+    expect run_command("crewed.txt") == expected
+    expect run_command("", input: crewed_shuttle) == expected
+    expect run_command("-", input: crewed_shuttle) == expected
   })
 }
 
@@ -104,11 +69,11 @@ test "requested changes give the report for the edited list" with scenarios {
     - line 2 has one more aircraft
     - line 3 is dropped
     """
-  edited = shuttle.replace("175 2", "175 4").replace("crew       DEL-BOM", "#")
+  edited = crewed_shuttle.replace("175 2", "175 4").replace("crew       DEL-BOM", "#")
   with_tool(() => {
     stdout = "{preface}\n\n{run_command("", input: edited).stdout}"
     expect stdout.contains("Shortest period: 123 1/3 minutes")
-    expect run_command("shuttle --add-aircraft 2 --drop 3 --add-aircraft 2")
+    expect run_command("crewed.txt --add-aircraft 2 --drop 3 --add-aircraft 2")
       == CommandResult { stdout }
   })
 }
@@ -128,9 +93,9 @@ test "the last connection can be dropped" with scenarios {
   })
 }
 
-// The report on the shuttle with these options, without the preface that lists them.
-fn changed_shuttle(options: Str) -> Text {
-  finished = run_command("shuttle {options}")
+// The report on crewed.txt with these options, without the preface that lists them.
+fn report_after(options: Str) -> Text {
+  finished = run_command("crewed.txt {options}")
   expect finished.exit_code == 0 and finished.stderr == ""
   finished.stdout.cut_text("\n\n").1 else panic("there's no preface")
 }
@@ -138,16 +103,16 @@ fn changed_shuttle(options: Str) -> Text {
 test "dropping a line twice is the same as once" with scenarios {
   line = each(1..=5)
   with_tool(() => {
-    expect changed_shuttle("--drop {line} --drop {line}") == changed_shuttle("--drop {line}")
-    expect changed_shuttle("--drop {line}") != shuttle_report
+    expect report_after("--drop {line} --drop {line}") == report_after("--drop {line}")
+    expect report_after("--drop {line}") != crewed_report
   })
 }
 
 test "a dropped line stays dropped if an aircraft is added to it" with scenarios {
   with_tool(() => {
-    without_first_line = run_command("", input: "#{shuttle}").stdout
-    expect changed_shuttle("--drop 1 --add-aircraft 1") == without_first_line
-    expect changed_shuttle("--add-aircraft 1 --drop 1") == without_first_line
+    without_first_line = run_command("", input: "#{crewed_shuttle}").stdout
+    expect report_after("--drop 1 --add-aircraft 1") == without_first_line
+    expect report_after("--add-aircraft 1 --drop 1") == without_first_line
   })
 }
 
@@ -159,7 +124,7 @@ test "a flight stays in the timetable after its last connection is dropped" with
     BOM-DEL  170     2:50
     """
   with_tool(() => {
-    changed = changed_shuttle("--drop 5")
+    changed = report_after("--drop 5")
     expect changed.contains(timetable) and changed.count("BOM-GOI") == 1
   })
 }
@@ -172,12 +137,13 @@ test "a change that leaves a circle still exits with 1" with scenarios {
 
 test "a change that names the wrong line is refused" with scenarios {
   with_tool(() => {
-    expect run_command("shuttle --drop 6") == refusal("there's no connection on line 6")
-    expect run_command("shuttle --add-aircraft 0") == refusal("there's no connection on line 0")
-    expect run_command("shuttle --add-aircraft 3") == refusal("line 3 isn't an aircraft connection")
-    expect run_command("shuttle --drop 3 --add-aircraft 3")
+    expect run_command("crewed.txt --drop 6") == refusal("there's no connection on line 6")
+    expect run_command("crewed.txt --add-aircraft 0") == refusal("there's no connection on line 0")
+    expect run_command("crewed.txt --add-aircraft 3")
       == refusal("line 3 isn't an aircraft connection")
-    expect run_command("--drop 1", input: "# a comment\n{shuttle}")
+    expect run_command("crewed.txt --drop 3 --add-aircraft 3")
+      == refusal("line 3 isn't an aircraft connection")
+    expect run_command("--drop 1", input: "# a comment\n{crewed_shuttle}")
       == refusal("there's no connection on line 1")
   })
 }
@@ -185,7 +151,7 @@ test "a change that names the wrong line is refused" with scenarios {
 test "the table of single changes marks what doesn't apply, and can be left out" with scenarios {
   with_tool(() => {
     expect run_command("", input: "crew a a 9 1").stdout.contains("9     1  -             any\n")
-    expect run_command("shuttle --no-what-if").stdout == shuttle_report.cut_text("\nWhat if").0
+    expect run_command("crewed.txt --no-what-if").stdout == crewed_report.cut_text("\nWhat if").0
   })
 }
 
@@ -534,24 +500,25 @@ test "a chosen period sets the timetable and the slack, and nothing else" with s
        5  passengers  DEL-BOM  BOM-GOI      190     1    0
     """
   with_tool(() => {
-    expect run_command("shuttle --period 180") == CommandResult { stdout: shuttle_around(chosen) }
+    expect run_command("crewed.txt --period 180")
+      == CommandResult { stdout: crewed_report_around(chosen) }
   })
 }
 
-// The shuttle's report, with these lines in place of its timetable and slack.
-fn shuttle_around(middle: Str) -> Text {
-  what_if = shuttle_report.cut_text("What if").1 else panic("there's no what-if table")
-  "{shuttle_report.cut_text("Timetable").0}{middle}\n\nWhat if{what_if}"
+// The report on crewed.txt, with these lines in place of its timetable and slack.
+fn crewed_report_around(middle: Str) -> Text {
+  what_if = crewed_report.cut_text("What if").1 else panic("there's no what-if table")
+  "{crewed_report.cut_text("Timetable").0}{middle}\n\nWhat if{what_if}"
 }
 
 test "a period that's too short exits with 4, and still has the what-if table" with scenarios {
-  stdout = shuttle_around("Chosen period: 172 minutes (2:52) is too short.")
+  stdout = crewed_report_around("Chosen period: 172 minutes (2:52) is too short.")
   with_tool(() => {
-    expect run_command("shuttle --period 172") == CommandResult { exit_code: 4, stdout }
-    expect run_command("shuttle --period 172 --no-what-if")
+    expect run_command("crewed.txt --period 172") == CommandResult { exit_code: 4, stdout }
+    expect run_command("crewed.txt --period 172 --no-what-if")
       == CommandResult { exit_code: 4, stdout: stdout.cut_text("\nWhat if").0 }
-    expect run_command("shuttle --period 173").exit_code == 0
-    expect run_command("shuttle --period 172 --add-aircraft 2").exit_code == 0
+    expect run_command("crewed.txt --period 173").exit_code == 0
+    expect run_command("crewed.txt --period 172 --add-aircraft 2").exit_code == 0
     expect run_command("--period 60", input: "crew a a 120 2").exit_code == 0
   })
 }
@@ -583,7 +550,7 @@ test "an impossible network is reported the same way with any options" with scen
 }
 
 fn expect_refused(options: Str, naming: Str) {
-  finished = run_command("shuttle {options}")
+  finished = run_command("crewed.txt {options}")
   expect finished.exit_code == 2 and finished.stdout == ""
   expect finished.stderr.lines()[0].contains(naming)
 }
@@ -592,15 +559,6 @@ test "a bad period is refused by name" with scenarios {
   value = each("", "0", "-5", "172.5", "3h", "1000000000000000001", "99999999999999999999")
   with_tool(() => expect_refused("--period {value}", naming: "--period"))
 }
-
-const two_rotations = """
-  aircraft BOM-GOI GOI-BLR 101 0
-  aircraft GOI-BLR BLR-BOM 101 0
-  aircraft BLR-BOM BOM-GOI 131 2
-  aircraft DEL-BOM BOM-DEL 170 0
-  aircraft BOM-DEL DEL-BOM 170 2
-  passengers DEL-BOM BOM-GOI 182 1
-  """
 
 test "another circuit can be the critical one on a grid" with scenarios {
   stdout = """
@@ -645,7 +603,7 @@ test "another circuit can be the critical one on a grid" with scenarios {
 
     """
   with_tool(() => {
-    expect run_command("--grid 5", input: two_rotations) == CommandResult { stdout }
+    expect run_command("--grid 5", input: goa_and_delhi) == CommandResult { stdout }
   })
 }
 
@@ -677,7 +635,7 @@ test "the exact period can be too short on a grid" with scenarios {
 
     """
   with_tool(() => {
-    expect run_command("--grid 5 --period 170", input: two_rotations)
+    expect run_command("--grid 5 --period 170", input: goa_and_delhi)
       == CommandResult { exit_code: 4, stdout }
   })
 }
@@ -800,22 +758,10 @@ test "a bad grid is refused by name, and so is a period that's off it" with scen
   value = each("", "0", "-5", "2.5", "5m", "1441")
   with_tool(() => {
     expect_refused("--grid {value}", naming: "--grid")
-    expect run_command("shuttle --grid 15 --period 200")
+    expect run_command("crewed.txt --grid 15 --period 200")
       == refusal("--period must be a multiple of --grid")
   })
 }
-
-const two_shuttles = """
-  # Two shuttles that meet in Mumbai. Times run from one departure to the next.
-  # KIND     FROM     TO       MINUTES  BACK
-  aircraft   DEL-BOM  BOM-DEL  170      0
-  aircraft   BOM-DEL  DEL-BOM  175      3     # three aircraft fly the Delhi shuttle
-  aircraft   BOM-BLR  BLR-BOM  140      0
-  aircraft   BLR-BOM  BOM-BLR  145      2     # and two fly the Bengaluru one
-  crew       BOM-DEL  DEL-BOM  205      3
-  passengers DEL-BOM  BOM-BLR  190      1
-  passengers BLR-BOM  BOM-DEL  160      1
-  """
 
 test "a day on a grid lists each flight's clock times" with scenarios {
   stdout = """
@@ -865,7 +811,7 @@ test "a day on a grid lists each flight's clock times" with scenarios {
 
     """
   with_tool(() => {
-    expect run_command("--grid 5 --day 06:00-22:00", input: two_shuttles)
+    expect run_command("--grid 5 --day 06:00-22:00", input: readme_example)
       == CommandResult { stdout }
   })
 }
@@ -919,7 +865,7 @@ test "all the options mix, and a departure may be at the day's end" with scenari
     """
   options = "--add-aircraft 3 --grid 15 --period 210 --day 06:15-20:15 --no-what-if"
   with_tool(() => {
-    expect run_command(options, input: two_rotations) == CommandResult { stdout }
+    expect run_command(options, input: goa_and_delhi) == CommandResult { stdout }
   })
 }
 
@@ -991,11 +937,11 @@ test "a day in which no repetition fits exits with 4" with scenarios {
 test "a day that's empty still has the what-if table, and a short period has no day"
     with scenarios {
   with_tool(() => {
-    empty = run_command("shuttle --grid 5 --day 06:00-07:00")
+    empty = run_command("crewed.txt --grid 5 --day 06:00-07:00")
     expect empty.exit_code == 4
     expect empty.stdout.contains("\n\nDay: no repetition fits from 06:00 to 07:00.\n\nWhat if")
-    expect run_command("shuttle --period 172 --day 06:00-22:00")
-      == run_command("shuttle --period 172")
+    expect run_command("crewed.txt --period 172 --day 06:00-22:00")
+      == run_command("crewed.txt --period 172")
   })
 }
 
@@ -1021,10 +967,10 @@ test "a bad day is refused by name" with scenarios {
 test "a day needs a period, and has to start on the grid" with scenarios {
   no_period = refusal("--day needs --period, since no circuit limits the period")
   with_tool(() => {
-    expect run_command("shuttle --day 06:00-22:00") == refusal("--day needs --grid or --period")
-    expect run_command("--grid 15 --day 06:10-22:00", input: two_rotations)
+    expect run_command("crewed.txt --day 06:00-22:00") == refusal("--day needs --grid or --period")
+    expect run_command("--grid 15 --day 06:10-22:00", input: goa_and_delhi)
       == refusal("--day must start at a multiple of --grid, in minutes from midnight")
-    expect run_command("--grid 15 --day 06:15-22:01", input: two_rotations).exit_code == 0
+    expect run_command("--grid 15 --day 06:15-22:01", input: goa_and_delhi).exit_code == 0
     expect run_command("--grid 5 --day 06:00-22:00", input: "crew a b 9 1") == no_period
     expect run_command("--grid 5 --day 06:00-22:00 --drop 1", input: "crew a a 9 1") == no_period
     expect run_command("--grid 5 --day 06:00-22:00", input: "crew a a 0 1").exit_code == 0
@@ -1034,7 +980,7 @@ test "a day needs a period, and has to start on the grid" with scenarios {
 test "two waves of a day are refused" with scenarios {
   options = "--period 150 --day 06:00-12:00 --day 16:00-22:00"
   with_tool(() => {
-    expect run_command(options, input: two_shuttles)
+    expect run_command(options, input: readme_example)
       == refusal("--day was given twice (see --help)")
   })
 }
@@ -1048,15 +994,13 @@ test "a second grid, period or day is refused by name, before the list is read" 
   (first, second) = each((good, good), (good, other), (bad, good), (good, bad))
   joint = each(" ", "=")
   rest = if option == "--grid" { "--period 180" } else { "--grid 5" }
-  file = each("shuttle", "missing")
+  file = each("crewed.txt", "missing")
   with_tool(() => {
     finished = run_command("{option} {first} {file} {rest} {option}{joint}{second}")
     expect finished.exit_code == 2 and finished.stdout == ""
     expect finished.stderr.starts_with("timetable: {option} ")
   })
 }
-
-const round_trip = "aircraft DEL-BOM BOM-DEL 170 0\naircraft BOM-DEL DEL-BOM 175 3"
 
 test "a slot moves its flight in the timetable, the slack and the day" with scenarios {
   stdout = """
@@ -1109,7 +1053,7 @@ test "a slot moves its flight in the timetable, the slack and the day" with scen
     """
   options = "--grid 5 --period 150 --slot BOM-BLR=60 --day 06:00-22:00"
   with_tool(() => {
-    expect run_command(options, input: two_shuttles) == CommandResult { stdout }
+    expect run_command(options, input: readme_example) == CommandResult { stdout }
   })
 }
 
@@ -1143,7 +1087,7 @@ test "a slot may be spelled another way, and leave no flight at minute 0" with s
     """
   options = "--period 120 --slot bom\u{2013}del=233"
   with_tool(() => {
-    expect run_command(options, input: round_trip) == CommandResult { stdout }
+    expect run_command(options, input: bare_rotation) == CommandResult { stdout }
   })
 }
 
@@ -1265,7 +1209,7 @@ test "a slot can leave a day with no repetition" with scenarios {
     """
   options = "--period 120 --slot DEL-BOM=11 --day 06:00-09:00"
   with_tool(() => {
-    expect run_command(options, input: round_trip) == CommandResult { exit_code: 4, stdout }
+    expect run_command(options, input: bare_rotation) == CommandResult { exit_code: 4, stdout }
   })
 }
 
@@ -1294,10 +1238,10 @@ test "a slot that comes before its flight is ready gets no timetable, and exits 
 
     """
   with_tool(() => {
-    expect run_command("--period 120 --day 06:00-22:00 --slot BOM-DEL=169", input: round_trip)
+    expect run_command("--period 120 --day 06:00-22:00 --slot BOM-DEL=169", input: bare_rotation)
       == CommandResult { exit_code: 4, stdout }
-    expect run_command("--period 120 --slot BOM-DEL=170", input: round_trip)
-      == run_command("--period 120", input: round_trip)
+    expect run_command("--period 120 --slot BOM-DEL=170", input: bare_rotation)
+      == run_command("--period 120", input: bare_rotation)
   })
 }
 
@@ -1310,10 +1254,10 @@ test "one slot can rule out another, and the period isn't lengthened to fit them
 
     """
   with_tool(() => {
-    shortest = run_command("--grid 5 --no-what-if {both}", input: round_trip)
+    shortest = run_command("--grid 5 --no-what-if {both}", input: bare_rotation)
     expect shortest.exit_code == 4 and not shortest.stdout.contains("Timetable")
     expect shortest.stdout.ends_with(ending)
-    expect run_command("--grid 5 --period 120 {both}", input: round_trip).exit_code == 0
+    expect run_command("--grid 5 --period 120 {both}", input: bare_rotation).exit_code == 0
   })
 }
 
@@ -1366,13 +1310,13 @@ test "missed slots that a longer period would keep say so" with scenarios {
     """
   options = "--grid 5 --slot BOM-DEL=180"
   with_tool(() => {
-    expect run_command(options, input: two_shuttles) == CommandResult { exit_code: 4, stdout }
-    expect run_command("{options} --period 155", input: two_shuttles).exit_code == 0
+    expect run_command(options, input: readme_example) == CommandResult { exit_code: 4, stdout }
+    expect run_command("{options} --period 155", input: readme_example).exit_code == 0
   })
 }
 
 test "no period keeps the slots if one is out of reach, though another isn't" with scenarios {
-  input = "{round_trip}\npassengers DEL-BOM BOM-BLR 190 1"
+  input = "{bare_rotation}\npassengers DEL-BOM BOM-BLR 190 1"
   stdout = """
     Shortest period: 115 minutes (1:55)
 
@@ -1480,7 +1424,7 @@ test "no period is said to keep the slots exactly when the model finds none" (
 }
 
 test "slots leave an impossible network and a short period as they're reported" with scenarios {
-  input = each(round_trip, "crew BOM-DEL BOM-DEL 5 0")
+  input = each(bare_rotation, "crew BOM-DEL BOM-DEL 5 0")
   with_tool(() => {
     expect run_command("--period 100 --slot BOM-DEL=0", input: input)
       == run_command("--period 100", input: input)
@@ -1496,7 +1440,7 @@ test "a flight may have a slot after its last connection is dropped, or start wi
 }
 
 test "a mistake in a slot is refused by name, even if the network is impossible" with scenarios {
-  input = each(round_trip, "crew DEL-BOM DEL-BOM 5 0")
+  input = each(bare_rotation, "crew DEL-BOM DEL-BOM 5 0")
   bad_value = "--slot must be FLIGHT=MINUTE, with a whole number from 0 to 10080 (see --help)"
   (options, message) = each(
     ("--grid 5 --slot DEL-BMO=60", "--slot names DEL-BMO, which isn't in the list"),
@@ -1532,7 +1476,7 @@ test "the help describes a timetable to publish" with scenarios {
 
 test "a reader that goes away ends the tool with 141" with scenarios {
   with_tool(() => {
-    process = start_command("shuttle")
+    process = start_command("crewed.txt")
     process.close_output()
     expect process.wait_for_exit(1m) == 141
   })
@@ -1572,7 +1516,7 @@ test "README.md's first example runs as it's shown" with scenarios {
 
     """
   with_tool(() => {
-    expect run_command("", input: two_shuttles) == CommandResult { stdout }
+    expect run_command("", input: readme_example) == CommandResult { stdout }
   })
 }
 
@@ -1686,7 +1630,7 @@ test "an aircraft can't be added to a crew's line, even one that's dropped" with
 }
 
 test "a second slot for a flight is refused by its declared spelling" with scenarios {
-  input = "declare Del-Bom BOM-DEL\n{round_trip}"
+  input = "declare Del-Bom BOM-DEL\n{bare_rotation}"
   with_tool(() => {
     expect run_command("--period 120 --slot DEL-BOM=10 --slot del\u{2013}bom=10", input: input)
       == refusal("--slot is given twice for Del-Bom")
