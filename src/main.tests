@@ -2,13 +2,35 @@
 import random
 import server/scenarios { CommandResult, run_command, start_command }
 import ./command/lists {
-  bare_rotation, crewed_report, crewed_shuttle, goa_and_delhi, readme_example,
+  any_period_opening, bare_opening, bare_rotation, bare_what_if, crewed_report, crewed_shuttle,
+  goa_and_delhi, goa_on_grid_5, goa_opening, goa_what_if_on_grid_5, readme_example,
+  readme_on_grid_5, readme_opening, readme_what_if_on_grid_5,
 }
 import ./model
 import ./samples {
   FewMinutes, FineGrid, Link, Links, SlotSteps, lines_for, network_of, random_links, slots_of,
   workable_network_of,
 }
+
+// For A to D by way of B or C, which tie, where C is declared before B.
+const tied_opening = """
+  Shortest period: 180 minutes (3:00)
+
+  Critical circuit: 180 minutes over 1 repetition
+  Line  Kind      From  To  Minutes  Back
+     2  aircraft  A     B        60     0
+     4  aircraft  B     D        60     0
+     6  aircraft  D     A        60     1
+  """
+
+const tied_timetable = """
+  Timetable: each flight leaves at this time, and again every period
+  Flight  Minute  Time
+  A         0     0:00
+  C        60     1:00
+  B        60     1:00
+  D       120     2:00
+  """
 
 fn with_tool(scene: fn()) {
   scenarios.run(main, autostart: false, files: [("crewed.txt", crewed_shuttle)], scene)
@@ -44,8 +66,7 @@ test "a circle within one repetition is shown, and exits with 1" with scenarios 
 
 test "a network with no circuit gets a timetable for any period" with scenarios {
   stdout = """
-    No circuit limits the period, so the timetable works at any period.
-    The slack shown is the least that each connection can have.
+    {any_period_opening}
 
     Timetable: each flight leaves at this time, and again every period
     Flight  Minute  Time
@@ -391,20 +412,9 @@ test "a declaration above tied circuits orders the flights, but doesn't choose t
     aircraft D A 60 1
     """
   stdout = """
-    Shortest period: 180 minutes (3:00)
+    {tied_opening}
 
-    Critical circuit: 180 minutes over 1 repetition
-    Line  Kind      From  To  Minutes  Back
-       2  aircraft  A     B        60     0
-       4  aircraft  B     D        60     0
-       6  aircraft  D     A        60     1
-
-    Timetable: each flight leaves at this time, and again every period
-    Flight  Minute  Time
-    A         0     0:00
-    C        60     1:00
-    B        60     1:00
-    D       120     2:00
+    {tied_timetable}
 
     Slack: the minutes that each connection has to spare
     Line  Kind      From  To  Minutes  Back  Slack
@@ -562,20 +572,9 @@ test "a bad period is refused by name" with scenarios {
 
 test "another circuit can be the critical one on a grid" with scenarios {
   stdout = """
-    Shortest period: 170 minutes (2:50)
+    {goa_opening}
 
-    Critical circuit: 340 minutes over 2 repetitions
-    Line  Kind      From     To       Minutes  Back
-       4  aircraft  DEL-BOM  BOM-DEL      170     0
-       5  aircraft  BOM-DEL  DEL-BOM      170     2
-
-    Shortest period on a 5-minute grid: 175 minutes (2:55)
-
-    Critical circuit on the grid: 345 minutes over 2 repetitions
-    Line  Kind      From     To       Minutes  Back  Rounded
-       1  aircraft  BOM-GOI  GOI-BLR      101     0  105
-       2  aircraft  GOI-BLR  BLR-BOM      101     0  105
-       3  aircraft  BLR-BOM  BOM-GOI      131     2  135
+    {goa_on_grid_5}
 
     Timetable: each flight leaves at this time, and again every period
     Flight   Minute  Time
@@ -594,12 +593,7 @@ test "another circuit can be the critical one on a grid" with scenarios {
        5  aircraft    BOM-DEL  DEL-BOM      170     2  10
        6  passengers  DEL-BOM  BOM-GOI      182     1   3
 
-    What if: the shortest period on the grid, in minutes, after one change
-    Line  Kind      From     To       Minutes  Back  Add aircraft  Drop
-       1  aircraft  BOM-GOI  GOI-BLR      101     0  170           170
-       2  aircraft  GOI-BLR  BLR-BOM      101     0  170           170
-       3  aircraft  BLR-BOM  BOM-GOI      131     2  170           170
-    A change to any other line leaves the period as it is.
+    {goa_what_if_on_grid_5}
 
     """
   with_tool(() => {
@@ -609,29 +603,13 @@ test "another circuit can be the critical one on a grid" with scenarios {
 
 test "the exact period can be too short on a grid" with scenarios {
   stdout = """
-    Shortest period: 170 minutes (2:50)
+    {goa_opening}
 
-    Critical circuit: 340 minutes over 2 repetitions
-    Line  Kind      From     To       Minutes  Back
-       4  aircraft  DEL-BOM  BOM-DEL      170     0
-       5  aircraft  BOM-DEL  DEL-BOM      170     2
-
-    Shortest period on a 5-minute grid: 175 minutes (2:55)
-
-    Critical circuit on the grid: 345 minutes over 2 repetitions
-    Line  Kind      From     To       Minutes  Back  Rounded
-       1  aircraft  BOM-GOI  GOI-BLR      101     0  105
-       2  aircraft  GOI-BLR  BLR-BOM      101     0  105
-       3  aircraft  BLR-BOM  BOM-GOI      131     2  135
+    {goa_on_grid_5}
 
     Chosen period: 170 minutes (2:50) is too short.
 
-    What if: the shortest period on the grid, in minutes, after one change
-    Line  Kind      From     To       Minutes  Back  Add aircraft  Drop
-       1  aircraft  BOM-GOI  GOI-BLR      101     0  170           170
-       2  aircraft  GOI-BLR  BLR-BOM      101     0  170           170
-       3  aircraft  BLR-BOM  BOM-GOI      131     2  170           170
-    A change to any other line leaves the period as it is.
+    {goa_what_if_on_grid_5}
 
     """
   with_tool(() => {
@@ -650,8 +628,7 @@ test "a network with no circuit gets a grid timetable for any period" with scena
     As listed, the shortest period on the grid is 180 minutes (3:00). In this report:
     - line 2 is dropped
 
-    No circuit limits the period, so the timetable works at any period.
-    The slack shown is the least that each connection can have.
+    {any_period_opening}
 
     Timetable: each flight leaves at this time, and again every period
     Flight  Minute  Time
@@ -710,13 +687,7 @@ test "a declaration above circuits that tie on the grid doesn't choose among the
     aircraft D A 60 1
     """
   stdout = """
-    Shortest period: 180 minutes (3:00)
-
-    Critical circuit: 180 minutes over 1 repetition
-    Line  Kind      From  To  Minutes  Back
-       2  aircraft  A     B        60     0
-       4  aircraft  B     D        60     0
-       6  aircraft  D     A        60     1
+    {tied_opening}
 
     Shortest period on a 5-minute grid: 180 minutes (3:00)
 
@@ -726,12 +697,7 @@ test "a declaration above circuits that tie on the grid doesn't choose among the
        4  aircraft  B     D        60     0  60
        6  aircraft  D     A        60     1  60
 
-    Timetable: each flight leaves at this time, and again every period
-    Flight  Minute  Time
-    A         0     0:00
-    C        60     1:00
-    B        60     1:00
-    D       120     2:00
+    {tied_timetable}
 
     Slack: the minutes that each connection has to spare
     Line  Kind      From  To  Minutes  Back  Slack
@@ -765,19 +731,9 @@ test "a bad grid is refused by name, and so is a period that's off it" with scen
 
 test "a day on a grid lists each flight's clock times" with scenarios {
   stdout = """
-    Shortest period: 142 1/2 minutes (2:22 1/2)
+    {readme_opening}
 
-    Critical circuit: 285 minutes over 2 repetitions
-    Line  Kind      From     To       Minutes  Back
-       5  aircraft  BOM-BLR  BLR-BOM      140     0
-       6  aircraft  BLR-BOM  BOM-BLR      145     2
-
-    Shortest period on a 5-minute grid: 145 minutes (2:25)
-
-    Critical circuit on the grid: 285 minutes over 2 repetitions
-    Line  Kind      From     To       Minutes  Back  Rounded
-       5  aircraft  BOM-BLR  BLR-BOM      140     0  140
-       6  aircraft  BLR-BOM  BOM-BLR      145     2  145
+    {readme_on_grid_5}
 
     Timetable: each flight leaves at this time, and again every period
     Flight   Minute  Time
@@ -803,11 +759,7 @@ test "a day on a grid lists each flight's clock times" with scenarios {
     BLR-BOM  09:05 11:30 13:55 16:20 18:45 21:10
     BOM-DEL  09:20 11:45 14:10 16:35 19:00 21:25
 
-    What if: the shortest period on the grid, in minutes, after one change
-    Line  Kind      From     To       Minutes  Back  Add aircraft  Drop
-       5  aircraft  BOM-BLR  BLR-BOM      140     0  125           125
-       6  aircraft  BLR-BOM  BOM-BLR      145     2  140           140
-    A change to any other line leaves the period as it is.
+    {readme_what_if_on_grid_5}
 
     """
   with_tool(() => {
@@ -821,12 +773,7 @@ test "all the options mix, and a departure may be at the day's end" with scenari
     As listed, the shortest period on the grid is 180 minutes (3:00). In this report:
     - line 3 has one more aircraft
 
-    Shortest period: 170 minutes (2:50)
-
-    Critical circuit: 340 minutes over 2 repetitions
-    Line  Kind      From     To       Minutes  Back
-       4  aircraft  DEL-BOM  BOM-DEL      170     0
-       5  aircraft  BOM-DEL  DEL-BOM      170     2
+    {goa_opening}
 
     Shortest period on a 15-minute grid: 180 minutes (3:00)
 
@@ -1004,19 +951,9 @@ test "a second grid, period or day is refused by name, before the list is read" 
 
 test "a slot moves its flight in the timetable, the slack and the day" with scenarios {
   stdout = """
-    Shortest period: 142 1/2 minutes (2:22 1/2)
+    {readme_opening}
 
-    Critical circuit: 285 minutes over 2 repetitions
-    Line  Kind      From     To       Minutes  Back
-       5  aircraft  BOM-BLR  BLR-BOM      140     0
-       6  aircraft  BLR-BOM  BOM-BLR      145     2
-
-    Shortest period on a 5-minute grid: 145 minutes (2:25)
-
-    Critical circuit on the grid: 285 minutes over 2 repetitions
-    Line  Kind      From     To       Minutes  Back  Rounded
-       5  aircraft  BOM-BLR  BLR-BOM      140     0  140
-       6  aircraft  BLR-BOM  BOM-BLR      145     2  145
+    {readme_on_grid_5}
 
     Chosen period: 150 minutes (2:30)
 
@@ -1044,11 +981,7 @@ test "a slot moves its flight in the timetable, the slack and the day" with scen
     BLR-BOM  09:20 11:50 14:20 16:50 19:20 21:50
     BOM-DEL  09:30 12:00 14:30 17:00 19:30 22:00
 
-    What if: the shortest period on the grid, in minutes, after one change
-    Line  Kind      From     To       Minutes  Back  Add aircraft  Drop
-       5  aircraft  BOM-BLR  BLR-BOM      140     0  125           125
-       6  aircraft  BLR-BOM  BOM-BLR      145     2  140           140
-    A change to any other line leaves the period as it is.
+    {readme_what_if_on_grid_5}
 
     """
   options = "--grid 5 --period 150 --slot BOM-BLR=60 --day 06:00-22:00"
@@ -1059,12 +992,7 @@ test "a slot moves its flight in the timetable, the slack and the day" with scen
 
 test "a slot may be spelled another way, and leave no flight at minute 0" with scenarios {
   stdout = """
-    Shortest period: 115 minutes (1:55)
-
-    Critical circuit: 345 minutes over 3 repetitions
-    Line  Kind      From     To       Minutes  Back
-       1  aircraft  DEL-BOM  BOM-DEL      170     0
-       2  aircraft  BOM-DEL  DEL-BOM      175     3
+    {bare_opening}
 
     Chosen period: 120 minutes (2:00)
 
@@ -1078,11 +1006,7 @@ test "a slot may be spelled another way, and leave no flight at minute 0" with s
        1  aircraft  DEL-BOM  BOM-DEL      170     0  15
        2  aircraft  BOM-DEL  DEL-BOM      175     3   0
 
-    What if: the shortest period, in minutes, after one change
-    Line  Kind      From     To       Minutes  Back  Add aircraft  Drop
-       1  aircraft  DEL-BOM  BOM-DEL      170     0  86 1/4        any
-       2  aircraft  BOM-DEL  DEL-BOM      175     3  86 1/4        any
-    A change to any other line leaves the period as it is.
+    {bare_what_if}
 
     """
   options = "--period 120 --slot bom\u{2013}del=233"
@@ -1145,8 +1069,7 @@ test "a flight with no connections, and an = in its name, may have a slot" with 
     passengers AI101 AI102 163 1
     """
   stdout = """
-    No circuit limits the period, so the timetable works at any period.
-    The slack shown is the least that each connection can have.
+    {any_period_opening}
 
     Timetable: each flight leaves at this time, and again every period
     Flight  Minute  Time
@@ -1179,12 +1102,7 @@ test "a declaration spells and orders the day's flights, and those that miss the
 
 test "a slot can leave a day with no repetition" with scenarios {
   stdout = """
-    Shortest period: 115 minutes (1:55)
-
-    Critical circuit: 345 minutes over 3 repetitions
-    Line  Kind      From     To       Minutes  Back
-       1  aircraft  DEL-BOM  BOM-DEL      170     0
-       2  aircraft  BOM-DEL  DEL-BOM      175     3
+    {bare_opening}
 
     Chosen period: 120 minutes (2:00)
 
@@ -1200,11 +1118,7 @@ test "a slot can leave a day with no repetition" with scenarios {
 
     Day: no repetition fits from 06:00 to 09:00.
 
-    What if: the shortest period, in minutes, after one change
-    Line  Kind      From     To       Minutes  Back  Add aircraft  Drop
-       1  aircraft  DEL-BOM  BOM-DEL      170     0  86 1/4        any
-       2  aircraft  BOM-DEL  DEL-BOM      175     3  86 1/4        any
-    A change to any other line leaves the period as it is.
+    {bare_what_if}
 
     """
   options = "--period 120 --slot DEL-BOM=11 --day 06:00-09:00"
@@ -1216,12 +1130,7 @@ test "a slot can leave a day with no repetition" with scenarios {
 test "a slot that comes before its flight is ready gets no timetable, and exits with 4"
     with scenarios {
   stdout = """
-    Shortest period: 115 minutes (1:55)
-
-    Critical circuit: 345 minutes over 3 repetitions
-    Line  Kind      From     To       Minutes  Back
-       1  aircraft  DEL-BOM  BOM-DEL      170     0
-       2  aircraft  BOM-DEL  DEL-BOM      175     3
+    {bare_opening}
 
     Chosen period: 120 minutes (2:00)
 
@@ -1230,11 +1139,7 @@ test "a slot that comes before its flight is ready gets no timetable, and exits 
     BOM-DEL   169       170
     No period can keep them all.
 
-    What if: the shortest period, in minutes, after one change
-    Line  Kind      From     To       Minutes  Back  Add aircraft  Drop
-       1  aircraft  DEL-BOM  BOM-DEL      170     0  86 1/4        any
-       2  aircraft  BOM-DEL  DEL-BOM      175     3  86 1/4        any
-    A change to any other line leaves the period as it is.
+    {bare_what_if}
 
     """
   with_tool(() => {
@@ -1282,30 +1187,16 @@ test "with no circuit and no chosen period, a slot has to suit any period" with 
 
 test "missed slots that a longer period would keep say so" with scenarios {
   stdout = """
-    Shortest period: 142 1/2 minutes (2:22 1/2)
+    {readme_opening}
 
-    Critical circuit: 285 minutes over 2 repetitions
-    Line  Kind      From     To       Minutes  Back
-       5  aircraft  BOM-BLR  BLR-BOM      140     0
-       6  aircraft  BLR-BOM  BOM-BLR      145     2
-
-    Shortest period on a 5-minute grid: 145 minutes (2:25)
-
-    Critical circuit on the grid: 285 minutes over 2 repetitions
-    Line  Kind      From     To       Minutes  Back  Rounded
-       5  aircraft  BOM-BLR  BLR-BOM      140     0  140
-       6  aircraft  BLR-BOM  BOM-BLR      145     2  145
+    {readme_on_grid_5}
 
     Slots can't be kept: these flights aren't ready in time
     Flight   Slot  Earliest
     BOM-DEL   180       200
     A longer period would keep them. Choose one with --period.
 
-    What if: the shortest period on the grid, in minutes, after one change
-    Line  Kind      From     To       Minutes  Back  Add aircraft  Drop
-       5  aircraft  BOM-BLR  BLR-BOM      140     0  125           125
-       6  aircraft  BLR-BOM  BOM-BLR      145     2  140           140
-    A change to any other line leaves the period as it is.
+    {readme_what_if_on_grid_5}
 
     """
   options = "--grid 5 --slot BOM-DEL=180"
@@ -1318,12 +1209,7 @@ test "missed slots that a longer period would keep say so" with scenarios {
 test "no period keeps the slots if one is out of reach, though another isn't" with scenarios {
   input = "{bare_rotation}\npassengers DEL-BOM BOM-BLR 190 1"
   stdout = """
-    Shortest period: 115 minutes (1:55)
-
-    Critical circuit: 345 minutes over 3 repetitions
-    Line  Kind      From     To       Minutes  Back
-       1  aircraft  DEL-BOM  BOM-DEL      170     0
-       2  aircraft  BOM-DEL  DEL-BOM      175     3
+    {bare_opening}
 
     Chosen period: 120 minutes (2:00)
 
@@ -1484,12 +1370,7 @@ test "a reader that goes away ends the tool with 141" with scenarios {
 
 test "README.md's first example runs as it's shown" with scenarios {
   stdout = """
-    Shortest period: 142 1/2 minutes (2:22 1/2)
-
-    Critical circuit: 285 minutes over 2 repetitions
-    Line  Kind      From     To       Minutes  Back
-       5  aircraft  BOM-BLR  BLR-BOM      140     0
-       6  aircraft  BLR-BOM  BOM-BLR      145     2
+    {readme_opening}
 
     Timetable: each flight leaves at this time, and again every period
     Flight   Minute   Time
@@ -1562,8 +1443,7 @@ test "a list may have a byte-order mark, CR LF, tabs and any case" with scenario
   input =
     "\u{feff}# feeders\r\n\r\nCREW AI101 AI102 90 1  # out\r\n\tPassengers ai102 AI103 45 0\r\n"
   stdout = """
-    No circuit limits the period, so the timetable works at any period.
-    The slack shown is the least that each connection can have.
+    {any_period_opening}
 
     Timetable: each flight leaves at this time, and again every period
     Flight  Minute  Time
