@@ -40,6 +40,11 @@ fn refusal(message: Str) -> CommandResult {
   CommandResult { exit_code: 2, stderr: "timetable: {message}\n" }
 }
 
+fn expect_same_but_for_the_timetable(declared: Str, plain: Str) {
+  expect declared.cut_text("Timetable").0 == plain.cut_text("Timetable").0
+  expect declared.cut_text("Slack:").1 == plain.cut_text("Slack:").1
+}
+
 test "reads a file, or standard input" with scenarios {
   with_tool(() => {
     expected = CommandResult { stdout: crewed_report }
@@ -396,8 +401,7 @@ test "declarations don't change which of several tied circuits is shown" with sc
     plain = run_command("", input: tied).stdout
     declared = run_command("", input: "{tied}declare {names}").stdout
     expect plain.contains("What if")
-    expect declared.cut_text("Timetable").0 == plain.cut_text("Timetable").0
-    expect declared.cut_text("Slack:").1 == plain.cut_text("Slack:").1
+    expect_same_but_for_the_timetable(declared, plain)
   })
 }
 
@@ -486,8 +490,7 @@ test "declaring every flight, anywhere and in any order, changes only the timeta
     declared = run_command(options, input: input)
     plain = run_command(options, input: input.replace("declare", "#"))
     expect declared.exit_code == plain.exit_code and declared.stderr == ""
-    expect declared.stdout.cut_text("Timetable").0 == plain.stdout.cut_text("Timetable").0
-    expect declared.stdout.cut_text("Slack:").1 == plain.stdout.cut_text("Slack:").1
+    expect_same_but_for_the_timetable(declared.stdout, plain.stdout)
   })
 }
 
@@ -672,8 +675,7 @@ test "declarations don't change which circuit is shown when rounding makes a tie
     plain = run_command("--grid 5", input: tied).stdout
     declared = run_command("--grid 5", input: "{tied}declare {names}").stdout
     expect plain.contains("5-minute grid: 60 minutes") and plain.contains("What if")
-    expect declared.cut_text("Timetable").0 == plain.cut_text("Timetable").0
-    expect declared.cut_text("Slack:").1 == plain.cut_text("Slack:").1
+    expect_same_but_for_the_timetable(declared, plain)
   })
 }
 
