@@ -1,6 +1,7 @@
 // Reads a planner's list, which has a line such as `crew AI101 AI102 165 1` for each dependency.
 // It may also say which flights there are, in lines such as `declare AI101 AI102`.
 import unicode
+import ./names { key_of }
 import ./network {
   Count, Dependency, Flight, Kind, Network, is_in_line_order, is_numbered_in_order, max_total,
   names_known_flights,
@@ -173,48 +174,6 @@ fn Reader.flight_named(edit self, name: Str) -> Flight {
   @flights.push(name)
   @flights_by_key[key] = flight
   flight
-}
-
-// Two spellings of one flight would silently break its circuit and give too short a period. So
-// case, joiners and the kind of a dash are ignored, and other invisible characters are refused.
-pub fn key_of(name: Str) -> Text? {
-  claim never panics
-  claim terminates
-
-  spelling = plain_spelling(name)
-  if spelling.is_empty() or spelling.char_list().any(is_hidden) { return none }
-  unicode.name_key(spelling)
-}
-
-fn plain_spelling(name: Str) -> Text {
-  var spelling = ""
-  for character in name.chars {
-    if is_joiner(character) { continue }
-    spelling.push_char(if is_dash(character) { '-' } else { character })
-  }
-
-  spelling
-}
-
-// These can't be refused, since Indian scripts spell words with them.
-fn is_joiner(character: Char) -> Bool { character is '\u{200c}' | '\u{200d}' }
-
-fn is_dash(character: Char) -> Bool {
-  character == minus_sign or unicode.category(character) == :dash_punctuation
-}
-
-const minus_sign: Char = '\u{2212}'
-
-fn is_hidden(character: Char) -> Bool {
-  character.is_unsafe_to_print()
-    or unicode.is_default_ignorable(character)
-    or unicode.category(character) == :format
-    or is_drawn_blank(character)
-}
-
-// Such as the empty braille cell, or what's left of a pasted picture. No Unicode property has them.
-fn is_drawn_blank(character: Char) -> Bool {
-  character is '\u{2800}' | '\u{fffc}' | '\u{13441}' | '\u{13442}' | '\u{16fe4}' | '\u{1d159}'
 }
 
 fn parse_count(word: Str) -> Count? {

@@ -1,5 +1,5 @@
 // Airport slots: the minutes of the timetable at which some flights have to leave.
-import ./listing { key_of }
+import ./names { key_of }
 import ./network { Flight }
 
 pub const max_slot = 10_080  // A week.
