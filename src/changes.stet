@@ -51,7 +51,7 @@ pub fn apply(take network: Network, change: Change) -> Network {
   proved require has_room(network.dependencies, [change])
 
   claim never panics
-  claim result.flights == old network.flights, result.places == old network.places
+  claim result.flights == old network.flights, result.appearances == old network.appearances
   claim result.dependencies == edited(old network.dependencies, [change])
   claim only_eases(old network.dependencies, result.dependencies)
   claim every d in old network.dependencies { d.line == change.line or result.dependencies.has(d) }
@@ -90,7 +90,7 @@ pub fn apply_all(listed: Network, requested: [Change]) -> Network {
 
   claim if succeeds {
     result.flights == listed.flights
-      and result.places == listed.places
+      and result.appearances == listed.appearances
       and result.dependencies == edited(listed.dependencies, requested)
       and result.is_valid(added_aircraft: requested.size)
   }

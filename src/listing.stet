@@ -2,11 +2,8 @@
 // It may also say which flights there are, in lines such as `declare AI101 AI102`.
 import unicode
 import ./names { key_of }
-import ./network {
-  Count, Dependency, Flight, Kind, Network, is_in_line_order, is_numbered_in_order, max_total,
-  names_known_flights,
-}
-import ./numbering { is_renumbering, renumber }
+import ./network { Appearance, Count, Kind, Network, is_numbered_in_order, max_total }
+import ./numbering { Draft, is_numbered_from, numbered, uses_known_names }
 
 pub table Mistake | message: Str {
   not_text        | "the line isn't UTF-8 text"
@@ -38,35 +35,41 @@ pub fn parse(input: [u8]) -> Network {
   reader.finish()
 }
 
-// Until it finishes, flights are numbered in the order in which any line first names them.
+// Until it finishes, flights have no numbers, and it knows each one by its appearance.
 type Reader {
-  flights: List<Text> = [],
-  flights_by_key: Map<Text, Flight> = Map(),
-  declared: Set<Flight> = Set(),
-  dependencies: List<Dependency> = [],
+  names: List<Text> = [],  // Each flight's first spelling, in order of appearance.
+  appearances_by_key: Map<Text, Appearance> = Map(),
+  declared: Set<Appearance> = Set(),
+  drafts: List<Draft> = [],
   total_minutes: Int = 0,
   total_back: Int = 0,
 }
 
 spec fn Reader.has_known_keys(self) -> Bool {
-  every _, flight in @flights_by_key { flight < @flights.size }
+  every _, appearance in @appearances_by_key { Int(appearance) < @names.size }
 }
 
 spec fn Reader.is_valid(self, lines_read: Int) -> Bool {
   @has_known_keys()
-    and names_known_flights(@dependencies, @flights.size)
+    and uses_known_names(@drafts, @names.size)
     and @accounts_for_each_flight()
-    and is_in_line_order(@dependencies)
-    and every d in @dependencies { d.line <= lines_read }
-    and @total_minutes == @dependencies.sum(d => d.minutes)
-    and @total_back == @dependencies.sum(d => d.back)
+    and @is_in_line_order()
+    and every d in @drafts { d.line <= lines_read }
+    and @total_minutes == @drafts.sum(d => d.minutes)
+    and @total_back == @drafts.sum(d => d.back)
     and max(@total_minutes, @total_back) <= max_total
+}
+
+spec fn Reader.is_in_line_order(self) -> Bool {
+  every j in 0..@drafts.size {
+    every i in 0..j { @drafts[i].line < @drafts[j].line }
+  }
 }
 
 // Each declared flight is known, and each known one comes from a declaration or a dependency.
 spec fn Reader.accounts_for_each_flight(self) -> Bool {
-  every flight in @declared { flight < @flights.size } and every flight in 0..@flights.size {
-    @declared.has(flight) or any d in @dependencies { d.from == flight or d.to == flight }
+  every appearance in @declared { Int(appearance) < @names.size } and every i in 0..@names.size {
+    @declared.has(Appearance(i)) or any d in @drafts { Int(d.from) == i or Int(d.to) == i }
   }
 }
 
@@ -82,15 +85,15 @@ fn Reader.add_line(edit self, line: Size, bytes: [u8]) {
 
   [kind_word, from_name, to_name, minutes_word, back_word] = words else fail Mistake.wrong_columns
   kind = Kind.from_name(kind_word.lower_ascii()) else fail Mistake.unknown_kind
-  from = @flight_named(from_name)
-  to = @flight_named(to_name)
+  from = @appearance_of(from_name)
+  to = @appearance_of(to_name)
   minutes = parse_count(minutes_word) else fail Mistake.bad_minutes
   back = parse_count(back_word) else fail Mistake.bad_back
 
   @total_minutes += minutes
   @total_back += back
   if @total_minutes > max_total or @total_back > max_total { fail Mistake.total_too_large }
-  @dependencies.push(Dependency { line, kind, from, to, minutes, back })
+  @drafts.push(Draft { line, kind, from, to, minutes, back })
 }
 
 fn Reader.declare(edit self, names: [Str]) {
@@ -99,54 +102,53 @@ fn Reader.declare(edit self, names: [Str]) {
 
   if names.is_empty() { fail Mistake.no_names }
   for name in names {
-    flight = @flight_named(name)
-    _ = @declared.add(flight)
+    appearance = @appearance_of(name)
+    _ = @declared.add(appearance)
   }
 }
 
 // A name can only be found undeclared once every line is read, since a declaration may come last.
 fn Reader.finish(take self) -> Network {
-  proved require @accounts_for_each_flight(), is_in_line_order(@dependencies)
-  proved require names_known_flights(@dependencies, @flights.size)
+  proved require @accounts_for_each_flight(), @is_in_line_order()
+  proved require uses_known_names(@drafts, @names.size)
 
   spec reader = old self
   claim succeeds
-    == (not reader.dependencies.is_empty()
-      and (reader.declared.is_empty()
-        or every d in reader.dependencies { reader.declares_ends_of(d) }))
+    == (not reader.drafts.is_empty()
+      and (reader.declared.is_empty() or every d in reader.drafts { reader.declares_ends_of(d) }))
   claim if fails :undeclared(line, name) { reader.is_first_undeclared(line, name) }
   claim if succeeds {
-    is_renumbering(result, reader.flights, reader.dependencies)
+    is_numbered_from(result, reader.names, reader.drafts)
       and is_numbered_in_order(result.dependencies)
   }
 
   // A list that declares its flights has those, and no others.
   claim if succeeds and not reader.declared.is_empty() {
-    every flight: Flight {
-      reader.declared.has(flight) == (flight < result.flights.size)
+    every appearance: Appearance {
+      reader.declared.has(appearance) == (Int(appearance) < result.flights.size)
     }
   }
 
-  if @dependencies.is_empty() { fail Error.empty }
+  if @drafts.is_empty() { fail Error.empty }
   if not @declared.is_empty() {
-    for d in @dependencies {
+    for d in @drafts {
       // No earlier line names such a flight, so its first spelling is this line's.
-      if not @declared.has(d.from) { fail Error.undeclared(d.line, @flights[d.from]) }
-      if not @declared.has(d.to) { fail Error.undeclared(d.line, @flights[d.to]) }
+      if not @declared.has(d.from) { fail Error.undeclared(d.line, @names[Int(d.from)]) }
+      if not @declared.has(d.to) { fail Error.undeclared(d.line, @names[Int(d.to)]) }
     }
   }
 
-  renumber(@flights, @dependencies)
+  numbered(@names, @drafts)
 }
 
-spec fn Reader.declares_ends_of(self, dependency: Dependency) -> Bool {
-  @declared.has(dependency.from) and @declared.has(dependency.to)
+spec fn Reader.declares_ends_of(self, draft: Draft) -> Bool {
+  @declared.has(draft.from) and @declared.has(draft.to)
 }
 
 spec fn Reader.is_first_undeclared(self, line: Int, name: Str) -> Bool {
-  every d in @dependencies { d.line >= line or @declares_ends_of(d) } and any d in @dependencies {
-    flight = if @declared.has(d.from) { d.to } else { d.from }
-    d.line == line and not @declared.has(flight) and @flights.get(flight) == name
+  every d in @drafts { d.line >= line or @declares_ends_of(d) } and any d in @drafts {
+    end = if @declared.has(d.from) { d.to } else { d.from }
+    d.line == line and not @declared.has(end) and @names.get(Int(end)) == name
   }
 }
 
@@ -161,19 +163,22 @@ fn looks_like_several_lines(line: [u8]) -> Bool {
   false
 }
 
-fn Reader.flight_named(edit self, name: Str) -> Flight {
-  claim if succeeds and (old self).has_known_keys() { @has_known_keys() and result < @flights.size }
-  claim if succeeds and @flights.size != (old @flights).size {
-    result == (old @flights).size and @flights.size == result + 1
+fn Reader.appearance_of(edit self, name: Str) -> Appearance {
+  claim if succeeds and (old self).has_known_keys() {
+    @has_known_keys() and Int(result) < @names.size
+  }
+
+  claim if succeeds and @names.size != (old @names).size {
+    Int(result) == (old @names).size and @names.size == Int(result) + 1
   }
 
   key = key_of(name) else fail Mistake.hidden_in_name
-  if @flights_by_key.get(key) is some(known) { return known }
+  if @appearances_by_key.get(key) is some(known) { return known }
 
-  flight = @flights.size
-  @flights.push(name)
-  @flights_by_key[key] = flight
-  flight
+  appearance = Appearance(@names.size)
+  @names.push(name)
+  @appearances_by_key[key] = appearance
+  appearance
 }
 
 fn parse_count(word: Str) -> Count? {

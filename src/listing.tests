@@ -1,9 +1,10 @@
+import ./network { Dependency }
 import ./samples { Links }
 
 test "reads dependencies, and skips comments and blank lines" {
   expect parse("# shuttle\n\naircraft out home 160 0  # turn\n\tCrew home out 175 2") == Network {
     flights: ["out", "home"],
-    places: [0, 1],
+    appearances: [0, 1],
     dependencies: [
       Dependency { line: 3, kind: :aircraft, from: 0, to: 1, minutes: 160, back: 0 },
       Dependency { line: 4, kind: :crew, from: 1, to: 0, minutes: 175, back: 2 },
@@ -109,7 +110,7 @@ test "a declaration is checked as any other line is" {
 // In the order in which the list first names them.
 fn names_in(network: Network) -> List<Text> {
   var names: List<Text> = List.filled(network.flights.size, "")
-  for flight, name in network.flights { names[network.places[flight]] = name }
+  for flight, name in network.flights { names[Int(network.appearances[flight])] = name }
   names
 }
 
@@ -191,8 +192,8 @@ test "a list has each of its flights once, or is refused at its first undeclared
     listed = parse(input)
     expect names_in(listed) == firsts.map(name => name.written())
     expect listed.dependencies.flat_map(d => [
-      (d.line, firsts[listed.places[d.from]].route),
-      (d.line, firsts[listed.places[d.to]].route),
+      (d.line, firsts[Int(listed.appearances[d.from])].route),
+      (d.line, firsts[Int(listed.appearances[d.to])].route),
     ]) == used.map(m => (m.line, m.name.route))
   }
 }

@@ -18,6 +18,10 @@ pub type Count = Int where it >= 0
 // A flight's position in `Network.flights`.
 pub type Flight = Size
 
+// A flight's position in the order in which any line of the list first names it. A declaration can
+// change that, so it mustn't be taken for a Flight, which decides among circuits that tie.
+pub type Appearance = distinct Int where it >= 0
+
 pub type Kind = aircraft | crew | passengers
 
 // In every repetition k, flight `to` leaves at least `minutes` after flight `from` left in
@@ -33,7 +37,7 @@ pub data Dependency {
 
 pub data Network {
   flights: List<Text>,
-  places: List<Size>,  // Each one's place in the order that the list names them, declarations too.
+  appearances: List<Appearance>,  // These only order the flights that leave together.
   dependencies: List<Dependency>,
 }
 

@@ -145,7 +145,7 @@ fn advice(period: Period, miss: Miss) -> Str {
 
 fn in_order(network: Network, timetable: Timetable) -> List<Flight> {
   flights = List.filled_by(timetable.departures.size, flight => Flight(flight))
-  flights.sorted_by(flight => (timetable.departures[flight], network.places[flight]))
+  flights.sorted_by(flight => (timetable.departures[flight], network.appearances[flight]))
 }
 
 fn slack_section(network: Network, timetable: Timetable) -> Text {

@@ -1,7 +1,7 @@
 // Networks for the tests.
 import random
 import ./model
-import ./network { Dependency, Kind, Network }
+import ./network { Appearance, Dependency, Kind, Network }
 import ./slots { Slots }
 
 // With few flights and small numbers, generated circuits often overlap and tie.
@@ -23,7 +23,8 @@ pub fn network_of(links: [Link]) -> Network {
 }
 
 pub fn network_with(take flights: List<Text>, take dependencies: List<Dependency>) -> Network {
-  Network { places: List.filled_by(flights.size, place => Size(place)), flights, dependencies }
+  appearances = List.filled_by(flights.size, flight => Appearance(flight))
+  Network { flights, appearances, dependencies }
 }
 
 // Some flights' slots, in steps of a grid.
