@@ -193,21 +193,6 @@ pub spec fn is_no_longer(first: Solution, second: Solution) -> Bool {
     <= second.timetable.period * first.timetable.ticks_per_minute
 }
 
-pub proof fn no_change_lengthens_the_period(
-  network: Network,
-  change: Change,
-  before: Solution,
-  after: Solution,
-) {
-  require has_room(network.dependencies, [change])
-  require before.solves(network.dependencies), after.solves(apply(network, change).dependencies)
-
-  claim is_no_longer(after, before)
-
-  still_meets(network.dependencies, apply(network, change).dependencies, as_rival(before))
-  no_shorter_period_works(apply(network, change).dependencies, after, as_rival(before))
-}
-
 pub proof fn no_list_of_changes_lengthens_the_period(
   dependencies: [Dependency],
   requested: [Change],
@@ -236,7 +221,7 @@ pub proof fn a_change_elsewhere_leaves_the_period(
 
   claim is_no_longer(after, before) and is_no_longer(before, after)
 
-  no_change_lengthens_the_period(network, change, before, after)
+  no_list_of_changes_lengthens_the_period(network.dependencies, [change], before, after)
   if before.critical is some(critical) {
     no_circuit_has_a_greater_ratio(apply(network, change).dependencies, after, critical)
   }
