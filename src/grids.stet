@@ -249,9 +249,6 @@ pub proof fn an_effect_agrees_with_solving(
 
   :period(shown) = effect else return
   periods_agree(all_rounded(dependencies, found.grid), found.grid, shown.minutes, found.period)
-
-  // And the other way round, so the two are equal.
-  periods_agree(all_rounded(dependencies, found.grid), found.grid, found.period, shown.minutes)
 }
 
 pub proof fn no_list_of_changes_lengthens_the_period(

@@ -164,15 +164,21 @@ pub proof fn an_effect_agrees_with_solving(
 
   period_is_the_greatest_ratio(dependencies, solution)
   if solution.critical is not none and effect is :period(shown) {
-    // The figure is no greater than the period.
     greatest_ratio_is_unique(dependencies, shown, solution.timetable.ratio())
-
-    // And the other way round, so the two are equal.
-    greatest_ratio_is_unique(dependencies, solution.timetable.ratio(), shown)
   }
 }
 
 pub proof fn greatest_ratio_is_unique(dependencies: [Dependency], first: Ratio, second: Ratio) {
+  require is_greatest_ratio(dependencies, first), is_greatest_ratio(dependencies, second)
+
+  claim first.is_equal_to(second)
+
+  // Neither is greater than the other.
+  first_ratio_is_no_greater(dependencies, first, second)
+  first_ratio_is_no_greater(dependencies, second, first)
+}
+
+proof fn first_ratio_is_no_greater(dependencies: [Dependency], first: Ratio, second: Ratio) {
   require is_greatest_ratio(dependencies, first), is_greatest_ratio(dependencies, second)
 
   claim first.minutes * second.repetitions <= second.minutes * first.repetitions

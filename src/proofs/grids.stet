@@ -231,18 +231,20 @@ proof fn effect_carries_over(
 }
 
 proof fn periods_agree(dependencies: [Dependency], grid: Grid, first: Int, second: Int) {
-  claim every low: Ratio {
-    every high: Ratio {
-      if is_greatest_ratio(dependencies, low)
-          and is_period_for(low, grid, first)
-          and is_greatest_ratio(dependencies, high)
-          and is_period_for(high, grid, second) {
-        first <= second
+  claim every one: Ratio {
+    every other: Ratio {
+      if is_greatest_ratio(dependencies, one)
+          and is_period_for(one, grid, first)
+          and is_greatest_ratio(dependencies, other)
+          and is_period_for(other, grid, second) {
+        first == second
       }
     }
   } by {
-    optimality.greatest_ratio_is_unique(dependencies, low, high)
-    periods_are_in_order(grid, low, first, high, second)
+    // The ratios are equal, so neither period is longer than the other.
+    optimality.greatest_ratio_is_unique(dependencies, one, other)
+    periods_are_in_order(grid, one, first, other, second)
+    periods_are_in_order(grid, other, second, one, first)
   }
 }
 
