@@ -1,6 +1,6 @@
 // The positions of the dependencies that leave each flight, and of those that arrive at it. The
 // graph library has the same lists, but its claims say too little about them to prove the search.
-import ./network { Dependency, Flight, names_known_flights }
+import ./network { Dependency, Flight, max_list_size, names_known_flights }
 
 pub data Adjacency { leaving: Groups, arriving: Groups }
 
@@ -39,7 +39,7 @@ pub spec fn lists_arriving(arriving: Groups, dependencies: [Dependency]) -> Bool
 }
 
 pub fn Adjacency.new(flight_count: Size, dependencies: [Dependency]) -> Adjacency {
-  proved require flight_count <= 1 << 48, names_known_flights(dependencies, flight_count)
+  proved require flight_count <= max_list_size, names_known_flights(dependencies, flight_count)
 
   claim never panics
   claim result.leaving.flight_count() == flight_count, lists_leaving(result.leaving, dependencies)
@@ -68,7 +68,7 @@ spec fn group_of(order: [Size], flights: [Flight], flight: Int) -> [Size] {
 
 // A counting sort, so each group keeps its positions in this order.
 fn Groups.new(flight_count: Size, order: [Size], flights: [Flight]) -> Groups {
-  proved require flight_count <= 1 << 48, every flight in flights { flight < flight_count }
+  proved require flight_count <= max_list_size, every flight in flights { flight < flight_count }
   proved require order.size == flights.size, has_each_position_once(order)
 
   claim never panics
@@ -96,7 +96,7 @@ fn Groups.new(flight_count: Size, order: [Size], flights: [Flight]) -> Groups {
 
 // Where each flight's group starts, and then where the last one ends.
 fn group_starts(flight_count: Size, order: [Size], flights: [Flight]) -> List<Size> {
-  proved require flight_count <= 1 << 48, every flight in flights { flight < flight_count }
+  proved require flight_count <= max_list_size, every flight in flights { flight < flight_count }
   proved require every position in order { position < flights.size }
 
   claim never panics

@@ -1,4 +1,5 @@
 // A priority queue that holds at most one period for each dependency, and lets that period change.
+import ./network { max_list_size }
 import ./ratio { Ratio }
 
 pub data Entry { position: Size, period: Ratio }
@@ -28,7 +29,7 @@ pub spec fn Agenda.periods(self) -> [Ratio?] {
 }
 
 pub fn Agenda.new(position_count: Size) -> Agenda {
-  proved require position_count <= 1 << 48
+  proved require position_count <= max_list_size
 
   claim never panics
   claim result.periods().size == position_count

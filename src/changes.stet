@@ -4,7 +4,9 @@ part proofs/changes, proofs/stretches
 import graph
 import parallel
 import ./circuits { has_no_circuit, has_same_totals, is_chain, is_circuit, positions_around }
-import ./network { Dependency, Network, is_in_line_order, links, max_added, max_rounding }
+import ./network {
+  Dependency, Network, is_in_line_order, links, max_added, max_list_size, max_rounding,
+}
 import ./optimality
 import ./ratio { Ratio }
 import ./solver { has_no_deadlock }

@@ -6,7 +6,9 @@ part proofs/grids
 
 import ./changes { Action, Change, Effect, apply, edited, has_room }
 import ./circuits { has_no_circuit, is_circuit }
-import ./network { Count, Dependency, Network, is_in_line_order, max_added, max_grid, max_rounding }
+import ./network {
+  Count, Dependency, Network, is_in_line_order, max_added, max_grid, max_list_size, max_rounding,
+}
 import ./optimality { Rival, excess, is_earliest, is_greatest_ratio, is_too_short }
 import ./ratio { Positive, Ratio, ordered_through }
 import ./slots { Slots }

@@ -10,8 +10,11 @@ pub const max_added = 1 << 56
 
 pub const max_grid = 1440
 
-// No list has over 2^48 lines, so rounding it up to a grid can't add more minutes than this.
-pub const max_rounding = max_grid << 48
+// A List has room for no more items than this, so no network has more flights or dependencies.
+pub const max_list_size = 1 << 48
+
+// Rounding each dependency up to a grid can't add more minutes than this.
+pub const max_rounding = max_grid * max_list_size
 
 pub type Count = Int where it >= 0
 

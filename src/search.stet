@@ -28,6 +28,10 @@ pub data Proposal {
 // This leaves room for added aircraft, rounding and a slot, and four times as much fits in an Int.
 const max_chain = 2 * max_total
 
+// A period's minutes are those of a chain and one more dependency, at most. This leaves room in an
+// Int to round the period up to a grid.
+pub const max_period_minutes = 2 * max_chain
+
 pub spec fn totals_fit(dependencies: [Dependency]) -> Bool {
   dependencies.sum(d => d.minutes) + max_slot <= max_chain
     and dependencies.sum(d => d.back) <= max_chain
@@ -86,7 +90,7 @@ pub fn propose(
   claim result.departures.size == order.size
   claim result.has_right_timetable(dependencies, slots)
   claim if wanted is none or result.circuit is not none { result.has_right_circuit(dependencies) }
-  claim if wanted is none { result.period.minutes <= 4 * max_total }
+  claim if wanted is none { result.period.minutes <= max_period_minutes }
   claim if wanted is some(minutes) {
     whole = Ratio { minutes, repetitions: 1 }
     if result.circuit is none { result.period == whole } else { result.period.exceeds(whole) }

@@ -1,11 +1,9 @@
 // Solves a network. The search proposes an answer, and it's only returned once it has been checked.
 import graph
 import ./circuits { has_no_circuit, is_circuit, positions_around, steps_at }
-import ./network {
-  Count, Dependency, Network, links, max_added, max_rounding, max_total, names_known_flights,
-}
+import ./network { Count, Dependency, Network, links, max_added, max_rounding, names_known_flights }
 import ./optimality { is_earliest, is_too_short }
-import ./search
+import ./search { max_period_minutes }
 import ./slots { Slots }
 import ./timetable { Timetable }
 
@@ -62,7 +60,7 @@ pub fn solve(network: Network) -> Outcome {
   claim terminates
   claim if result is :workable(solution) { solution.solves(network.dependencies) }
   claim if result is :workable(solution) { solution.is_earliest_for(network) }
-  claim if result is :workable(solution) { solution.timetable.period <= 4 * max_total }
+  claim if result is :workable(solution) { solution.timetable.period <= max_period_minutes }
   claim if result is :impossible(circle) { is_deadlock(network.dependencies, circle) }
   claim every circle: List<Dependency> {
     if is_deadlock(network.dependencies, circle) { result is :impossible(_) }

@@ -2,7 +2,7 @@
 part of grids
 
 proof fn rounding_keeps_it_valid(before: Network, grid: Grid, after: Network) {
-  require before.is_valid(max_added), before.dependencies.size <= 1 << 48
+  require before.is_valid(max_added), before.dependencies.size <= max_list_size
   require can_round(before.dependencies), after.flights == before.flights
   require after.dependencies == all_rounded(before.dependencies, grid)
 

@@ -158,7 +158,7 @@ proof fn circuit_carries_over(
 ) {
   require is_editable(dependencies, first), is_editable(dependencies, second)
   require share_circuits(dependencies, first, second)
-  require is_circuit(edited_at(dependencies, action, first), steps), steps.size <= 1 << 48
+  require is_circuit(edited_at(dependencies, action, first), steps), steps.size <= max_list_size
 
   claim has_circuit_like(edited_at(dependencies, action, second), steps)
 
