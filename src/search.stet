@@ -74,8 +74,6 @@ pub spec fn has_ratio(steps: [Dependency], period: Ratio) -> Bool {
     and period.minutes * repetitions == minutes * period.repetitions
 }
 
-const no_period = Ratio { minutes: 0, repetitions: 1 }
-
 // If a period is wanted, the search stops there, unless a circuit stops it at a longer one.
 pub fn propose(
   dependencies: [Dependency],

@@ -28,6 +28,9 @@ spec fn Search.works_at(self, period: Ratio) -> Bool {
 // So long that no repetition waits for an earlier one.
 spec fn starting_period() -> Ratio { Ratio { minutes: Int.max_value(), repetitions: 1 } }
 
+// Where a search ends if no circuit stops it, and no period is wanted.
+spec fn zero_period() -> Ratio { Ratio { minutes: 0, repetitions: 1 } }
+
 proof fn works_at_the_start(search: Search) {
   require search.chains_fit(),
     every f, chain in search.chains { chain.back == 0 and search.past_start(f) >= 0 }
@@ -157,7 +160,7 @@ proof fn rival_is_nowhere_ahead(search: Search, timetable: Timetable, rival: Riv
 // Once the agenda is empty, each dependency leads to a chain with more minutes, or else one that
 // reaches further back, or else a flight that's later in the order. So none is on a circuit.
 proof fn an_empty_agenda_means_no_circuit(search: Search, order: [Flight]) {
-  require search.is_consistent(), search.works_at(no_period)
+  require search.is_consistent(), search.works_at(zero_period())
   require every period in search.agenda.periods() { period is none }
   require is_waiting_order(search.dependencies, order), search.chains.size == order.size
 
