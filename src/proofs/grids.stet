@@ -1,6 +1,8 @@
 // Why the network with rounded minutes can stand in for the listed one.
 part of grids
 
+// ---- Rounding keeps the totals in range ----
+
 proof fn rounding_keeps_it_valid(before: Network, grid: Grid, after: Network) {
   require before.is_valid(max_added), before.dependencies.size <= max_list_size
   require can_round(before.dependencies), after.flights == before.flights
@@ -20,6 +22,8 @@ proof fn rounded_totals(dependencies: [Dependency], grid: Grid) {
 
   if dependencies.size > 0 { rounded_totals(dependencies[..dependencies.size - 1], grid) }
 }
+
+// ---- Rounding makes no circle or circuit, and loses none ----
 
 // The dependency that a rounded step came from.
 spec fn unrounded(dependencies: [Dependency], grid: Grid, step: Dependency) -> Dependency {
@@ -44,6 +48,32 @@ proof fn rounding_closes_no_circle(dependencies: [Dependency], grid: Grid) {
     prove is_deadlock(dependencies, circle.map(step => unrounded(dependencies, grid, step)))
   }
 }
+
+proof fn rounding_makes_no_circuit(dependencies: [Dependency], grid: Grid) {
+  require can_round(dependencies)
+
+  claim if has_no_circuit(dependencies) { has_no_circuit(all_rounded(dependencies, grid)) }
+
+  prove every steps: List<Dependency> {
+    if is_circuit(all_rounded(dependencies, grid), steps) {
+      is_circuit(dependencies, steps.map(step => unrounded(dependencies, grid, step)))
+    }
+  }
+}
+
+proof fn rounding_keeps_each_circuit(dependencies: [Dependency], grid: Grid) {
+  require can_round(dependencies)
+
+  claim if has_no_circuit(all_rounded(dependencies, grid)) { has_no_circuit(dependencies) }
+
+  prove every steps: List<Dependency> {
+    if is_circuit(dependencies, steps) {
+      is_circuit(all_rounded(dependencies, grid), all_rounded(steps, grid))
+    }
+  }
+}
+
+// ---- Timetables on the grid ----
 
 proof fn multiples_add_up(grid: Grid, later: Int, back: Int, period: Int, earlier: Int) {
   require later % grid == 0, period % grid == 0, earlier % grid == 0
@@ -156,17 +186,7 @@ proof fn earliest_is_on_the_grid(
   it_can_move_onto_the_grid(dependencies, grid, timetable, timetable.period)
 }
 
-proof fn rounding_keeps_each_circuit(dependencies: [Dependency], grid: Grid) {
-  require can_round(dependencies)
-
-  claim if has_no_circuit(all_rounded(dependencies, grid)) { has_no_circuit(dependencies) }
-
-  prove every steps: List<Dependency> {
-    if is_circuit(dependencies, steps) {
-      is_circuit(all_rounded(dependencies, grid), all_rounded(steps, grid))
-    }
-  }
-}
+// ---- The period on the grid ----
 
 proof fn period_is_the_shortest(
   dependencies: [Dependency],
@@ -189,45 +209,6 @@ proof fn period_is_the_shortest(
     rival_meets_rounded(dependencies, grid, rival)
     optimality.no_shorter_period_works(all_rounded(dependencies, grid), solution, rival)
   }
-}
-
-spec fn is_rounded_from(exact: Effect, grid: Grid, shown: Effect) -> Bool {
-  :period(ratio) = exact else return shown == exact
-  shown is :period(whole) and whole.repetitions == 1 and is_period_for(ratio, grid, whole.minutes)
-}
-
-proof fn rounding_commutes_with_edits(dependencies: [Dependency], grid: Grid, edits: [Change]) {
-  require can_round(dependencies), has_room(dependencies, edits)
-
-  claim can_round(edited(dependencies, edits))
-    and has_room(all_rounded(dependencies, grid), edits)
-    and all_rounded(edited(dependencies, edits), grid)
-      == edited(all_rounded(dependencies, grid), edits)
-
-  if dependencies.size > 0 {
-    rounding_commutes_with_edits(dependencies[..dependencies.size - 1], grid, edits)
-  }
-}
-
-proof fn effect_carries_over(
-  dependencies: [Dependency],
-  grid: Grid,
-  action: Action,
-  at: Dependency,
-  exact: Effect,
-  shown: Effect,
-) {
-  require can_round(dependencies),
-    dependencies.has(at),
-    every d in dependencies { d.back < Int.max_value() }
-  require exact.is_right_for(all_rounded(dependencies, grid), action, rounded(at, grid))
-  require is_rounded_from(exact, grid, shown)
-
-  claim is_effect_on(grid, shown, dependencies, action, at)
-
-  change = Change { action, line: at.line }
-  rounding_commutes_with_edits(dependencies, grid, [change])
-  rounding_keeps_each_circuit(edited(dependencies, [change]), grid)
 }
 
 proof fn periods_agree(dependencies: [Dependency], grid: Grid, first: Int, second: Int) {
@@ -286,14 +267,43 @@ proof fn a_circuit_needs_its_period(
   }
 }
 
-proof fn rounding_makes_no_circuit(dependencies: [Dependency], grid: Grid) {
-  require can_round(dependencies)
+// ---- The effects of changes ----
 
-  claim if has_no_circuit(dependencies) { has_no_circuit(all_rounded(dependencies, grid)) }
+spec fn is_rounded_from(exact: Effect, grid: Grid, shown: Effect) -> Bool {
+  :period(ratio) = exact else return shown == exact
+  shown is :period(whole) and whole.repetitions == 1 and is_period_for(ratio, grid, whole.minutes)
+}
 
-  prove every steps: List<Dependency> {
-    if is_circuit(all_rounded(dependencies, grid), steps) {
-      is_circuit(dependencies, steps.map(step => unrounded(dependencies, grid, step)))
-    }
+proof fn rounding_commutes_with_edits(dependencies: [Dependency], grid: Grid, edits: [Change]) {
+  require can_round(dependencies), has_room(dependencies, edits)
+
+  claim can_round(edited(dependencies, edits))
+    and has_room(all_rounded(dependencies, grid), edits)
+    and all_rounded(edited(dependencies, edits), grid)
+      == edited(all_rounded(dependencies, grid), edits)
+
+  if dependencies.size > 0 {
+    rounding_commutes_with_edits(dependencies[..dependencies.size - 1], grid, edits)
   }
+}
+
+proof fn effect_carries_over(
+  dependencies: [Dependency],
+  grid: Grid,
+  action: Action,
+  at: Dependency,
+  exact: Effect,
+  shown: Effect,
+) {
+  require can_round(dependencies),
+    dependencies.has(at),
+    every d in dependencies { d.back < Int.max_value() }
+  require exact.is_right_for(all_rounded(dependencies, grid), action, rounded(at, grid))
+  require is_rounded_from(exact, grid, shown)
+
+  claim is_effect_on(grid, shown, dependencies, action, at)
+
+  change = Change { action, line: at.line }
+  rounding_commutes_with_edits(dependencies, grid, [change])
+  rounding_keeps_each_circuit(edited(dependencies, [change]), grid)
 }
