@@ -12,19 +12,12 @@ fn expect_period_of(edited: Network, found: Effect) {
 }
 
 fn expect_same_as_editing(network: Network) {
-  for i, found in effects(network, :drop, network.dependencies) {
-    var edited = copy network
-    _ = edited.dependencies.remove(i)
-    expect_period_of(edited, found)
-  }
-
-  for i, found in effects(network, :add_aircraft, network.dependencies) {
-    var edited = copy network
-    edited.dependencies[i].back += 1
-    if network.dependencies[i].kind == :aircraft {
-      expect_period_of(edited, found)
-    } else {
-      expect found == :not_applicable
+  for action in Action.all {
+    for i, found in effects(network, action, network.dependencies) {
+      match model.edited(network, action, i) {
+        some(edited) => expect_period_of(edited, found)
+        none => { expect found == :not_applicable }
+      }
     }
   }
 }

@@ -1,6 +1,6 @@
 import ./listing { parse }
 import ./model
-import ./samples { Link, Links, lines_of, network_of }
+import ./samples { Link, Links, network_of }
 
 fn expect_sorted_or_circular(links: [Link]) {
   network = network_of(links)

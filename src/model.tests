@@ -1,5 +1,6 @@
 // A slow model, written from the words of SPEC.md and README.md. It calls none of the program's
 // code.
+import ./changes { Action }
 import ./network { Dependency, Network }
 import ./slots { Slots }
 
@@ -88,4 +89,17 @@ pub fn some_period_keeps(network: Network, grid: Int, slots: Slots) -> Bool {
   }
 
   false
+}
+
+// The list once the dependency at this position is edited by hand. It's none if that would add an
+// aircraft to crew or passengers.
+pub fn edited(network: Network, action: Action, position: Size) -> Network? {
+  var dependencies = copy network.dependencies
+  match action {
+    :drop => _ = dependencies.remove(position)
+    :add_aircraft if dependencies[position].kind == :aircraft => dependencies[position].back += 1
+    :add_aircraft => return none
+  }
+
+  Network { ..network, dependencies }
 }
