@@ -9,7 +9,7 @@ import ./circuits { has_no_circuit, is_circuit }
 import ./network {
   Count, Dependency, Network, is_in_line_order, max_added, max_grid, max_list_size, max_rounding,
 }
-import ./optimality { Rival, excess, is_earliest, is_greatest_ratio, is_too_short }
+import ./optimality { Rival, excess, is_earliest, is_greatest_ratio }
 import ./ratio { Positive, Ratio, ordered_through }
 import ./slots { Slots }
 import ./solver { Solution, has_no_deadlock, is_deadlock }

@@ -16,7 +16,7 @@ import ./circuits {
 import ./network { Count, Dependency, Flight, max_total, names_known_flights }
 import ./optimality { Rival, is_earliest }
 import ./ratio { Ratio }
-import ./slots { SlotMinute, Slots, max_slot, start_of }
+import ./slots { Slots, max_slot, start_of }
 import ./timetable { Timetable }
 
 pub data Proposal {

@@ -4,7 +4,7 @@ import server/scenarios { CommandResult, run_command }
 import ../main { refusal, with_tool }
 import ../samples { Link, lines_for, network_of, random_links }
 
-// For A to D by way of B or C, which tie, where C is declared before B.
+// These are for two circuits that tie, one through B and one through C, which is declared first.
 const tied_opening = """
   Shortest period: 180 minutes (3:00)
 

@@ -23,7 +23,6 @@ pub proof fn no_timetable_keeps_missed_slots(network: Network, plan: Plan, rival
   // It would be no earlier than the earliest timetable, which already misses a slot.
   :misses_slots(miss) = plan.schedule else return
   if plan.allows(network, miss.earliest, rival) {
-    prove rival.competes_with(miss.earliest, network.dependencies, plan.slots)
     prove rival.is_nowhere_ahead_of(miss.earliest) and miss.earliest.waits_for(plan.slots)
   }
 }
