@@ -1,19 +1,15 @@
 # The Tightest Repeating Timetable
 
-Finds the exact shortest period at which a network of flights can repeat, and the circuit of
-dependencies that sets it. It prints a timetable, each connection's slack, and the effect of adding
-an aircraft or dropping a connection.
+This command is for an airline's route planners. Their shuttle flights repeat all day, and wait on
+each other for aircraft, crews and passengers. A planner lists those waits, and the command finds
+the exact shortest *period* at which all of the flights can repeat. It shows which waits set that
+period, gives a timetable, and says what adding an aircraft or dropping a connection would gain.
 
-    stet build -o tmp/timetable
-    tmp/timetable examples/shuttles.txt
-    tmp/timetable examples/shuttles.txt --add-aircraft 6 --drop 9
-    tmp/timetable examples/shuttles.txt --grid 5 --day 06:00-22:00
-    tmp/timetable examples/shuttles.txt --grid 5 --period 150 --slot BOM-BLR=60
+The period and the timetable are proved right. Reading the list and wording the report are mostly
+only tested. [How sure it is](#how-sure-it-is) says more.
 
-## The list
-Write a line for each dependency, in a file or on standard input. It says that flight TO leaves at
-least MINUTES after flight FROM **left**, BACK repetitions earlier. So MINUTES includes FROM's
-flying time, and a rotation's BACKs add up to the number of aircraft that fly it.
+## A first run
+The file examples/shuttles.txt has this list:
 
     # Two shuttles that meet in Mumbai. Times run from one departure to the next.
     # KIND     FROM     TO       MINUTES  BACK
@@ -25,33 +21,16 @@ flying time, and a rotation's BACKs add up to the number of aircraft that fly it
     passengers DEL-BOM  BOM-BLR  190      1
     passengers BLR-BOM  BOM-DEL  160      1
 
-KIND is `aircraft`, `crew` or `passengers`. MINUTES and BACK are whole numbers from 0, and each
-column may add up to 10^18.
+Each line is a *dependency*, which the report also calls a connection. It says that flight TO leaves
+at least MINUTES after flight FROM **left**, BACK repetitions earlier. So line 4 says that DEL-BOM
+leaves at least 175 minutes after the BOM-DEL of three repetitions ago, whose aircraft it takes.
 
-A flight's name is one word, and its case is ignored. All that Unicode calls dash punctuation, and
-the minus sign U+2212, counts as `-`. DELBOM, DEL-BOM and DEL--BOM are three flights.
+Build the command and run it on that list, from this folder:
 
-### Declaring flights
-A mistyped name can break a circuit and give too short a period. To catch it, say which flights
-there are:
+    stet build -o tmp/timetable
+    tmp/timetable examples/shuttles.txt
 
-    declare DEL-BOM BOM-DEL
-    declare BOM-BLR BLR-BOM  # the Bengaluru shuttle
-
-A list may have any number of these lines, anywhere. If it has one, each FROM and TO must be
-declared, or the list is refused:
-
-    timetable: line 4: DEL-BMO isn't declared
-
-A declared flight that no dependency names is in the timetable at minute 0, or at its slot.
-Declarations count for a flight's spelling, and for the order of flights that leave together. They
-never change which circuit or circle is shown.
-
-**Without declarations, a typo still makes a new flight, with no warning. Names that only look
-alike, such as two ways to type an Indian vowel, are two flights. A typo that spells another
-declared flight is never caught.**
-
-## The report
+It prints this report:
 
     Shortest period: 142 1/2 minutes (2:22 1/2)
 
@@ -83,12 +62,61 @@ declared flight is never caught.**
        6  aircraft  BLR-BOM  BOM-BLR      145     2  139           139
     A change to any other line leaves the period as it is.
 
-The period and the times are exact, so they may have fractions of a minute. Each flight leaves as
-early as it can from minute 0. Slack is measured in that timetable, so a connection off the critical
-circuit can have none too.
+The report has four parts.
 
-In the last table, `-` marks a connection that isn't an aircraft's, and `any` means that no circuit
-would be left to limit the period.
+- **The period and its circuit.** A *circuit* is a chain of dependencies that leads back to the
+  flight where it began. Its minutes have to fit in its repetitions, so no period can be shorter
+  than its *ratio* of minutes to repetitions. The *critical circuit* has the greatest ratio, and so
+  sets the period. Here it's the Bengaluru shuttle, whose two aircraft share 285 minutes.
+- **The timetable.** Each flight leaves as early as it can from minute 0. The period and the times
+  are exact, so they may have fractions of a minute.
+- **The slack.** A connection's *slack* is the time that it has to spare in that timetable. The
+  critical circuit's connections have none, and others can have none too.
+- **The what-if table.** It gives the shortest period after one change to a line of the critical
+  circuit. Here a third aircraft at line 5 would bring it down to 125 minutes. A `-` marks a
+  connection that isn't an aircraft's, and `any` means that no circuit would be left to limit the
+  period.
+
+If a circuit's BACKs are all 0, its flights wait on each other in a *circle* within one repetition.
+The network is then impossible, and the report shows that circle in place of the four parts.
+
+## Writing a list
+The command reads the list from a file, or from standard input. A `#` starts a comment. MINUTES runs
+from one departure to the next, so it includes FROM's flying time. A rotation's BACKs add up to the
+number of aircraft that fly it.
+
+KIND is `aircraft`, `crew` or `passengers`. MINUTES and BACK are whole numbers from 0, and each
+column may add up to 10^18.
+
+A flight's name is one word, and its case is ignored. All that Unicode calls dash punctuation, and
+the minus sign U+2212, counts as `-`. DELBOM, DEL-BOM and DEL--BOM are three flights.
+
+### Declaring flights
+A mistyped name can break a circuit and give too short a period. To catch it, say which flights
+there are:
+
+    declare DEL-BOM BOM-DEL
+    declare BOM-BLR BLR-BOM  # the Bengaluru shuttle
+
+A list may have any number of these lines, anywhere. If it has one, each FROM and TO must be
+declared, or the list is refused:
+
+    timetable: line 4: DEL-BMO isn't declared
+
+A declared flight that no dependency names is in the timetable at minute 0, or at its slot.
+Declarations count for a flight's spelling, and for the order of flights that leave together. They
+never change which circuit or circle is shown.
+
+**Without declarations, a typo still makes a new flight, with no warning. Names that only look
+alike, such as two ways to type an Indian vowel, are two flights. A typo that spells another
+declared flight is never caught.**
+
+## Options
+Options change the network, or ask for a timetable that's fit to publish:
+
+    tmp/timetable examples/shuttles.txt --add-aircraft 6 --drop 9
+    tmp/timetable examples/shuttles.txt --grid 5 --day 06:00-22:00
+    tmp/timetable examples/shuttles.txt --grid 5 --period 150 --slot BOM-BLR=60
 
 | Option | What it does |
 |-|-|
@@ -98,11 +126,11 @@ would be left to limit the period.
 | `--period P` | Repeats every P minutes, from 1 to 10^18 |
 | `--day 06:00-22:00` | Lists each flight's clock times between those two |
 | `--slot FLIGHT=MINUTE` | Makes that flight leave at that minute, from 0 to 10080 |
-| `--no-what-if` | Skips the last table |
+| `--no-what-if` | Skips the what-if table |
 
-All of them can be mixed. The first two can be repeated, and apply first. They give the whole report,
-and the exit code, for the changed network. `--slot` can be repeated too, but giving `--grid`,
-`--period` or `--day` twice is a mistake, even with equal values.
+All of them can be mixed. The first two can be repeated, and apply first. They give the whole
+report, and the exit code, for the changed network. `--slot` can be repeated too, but giving
+`--grid`, `--period` or `--day` twice is a mistake, even with equal values.
 
 The exit code is 0 for a timetable, 1 if flights wait on each other in a circle within one
 repetition (the circle is printed), 2 for a mistake in the list or the options, 3 if output was
@@ -191,14 +219,14 @@ try `--period`, unless no period can keep them.
 
 ## Speed
 On four cores, a random network of 2,500 flights and 25,000 dependencies takes 0.1 to 0.2 s, with
-or without `--grid`, `--period` and `--day`. Without the last table, a million random dependencies
-take 3 to 4 s and about 600 MB. A very full day takes longer to write: 30,000 flights that each
-leave every minute make a report of over 200 MB, in 1.5 s.
+or without `--grid`, `--period` and `--day`. With `--no-what-if`, a million random dependencies take
+3 to 4 s and about 600 MB. A very full day takes longer to write: 30,000 flights that each leave
+every minute make a report of over 200 MB, in 1.5 s.
 
 Long chains of connections that reach back can be far slower, depending on their times and their
-order in the list. The search can grow with the square of a chain's length. The last table searches
-again for the critical circuit's connections, so it can grow with the cube. These times are for one
-rotation of equal legs, each of which reaches back one repetition:
+order in the list. The search can grow with the square of a chain's length. The what-if table
+searches again for the critical circuit's connections, so it can grow with the cube. These times are
+for one rotation of equal legs, each of which reaches back one repetition:
 
 | Rotation | Listed first leg first | Listed last leg first |
 |-|-|-|
@@ -206,9 +234,26 @@ rotation of equal legs, each of which reaches back one repetition:
 | 2,500 legs, each with a crew line too | 2 s | 140 s |
 | 40,000 legs, with `--no-what-if` | 0.2 s | 33 s |
 
+Connections downstream of such a slow rotation multiply the time. In one planner's run, 500 equal
+legs, each with a crew line and listed last leg first, took about 3 s. With 24,000 passenger
+connections out of them, the same list took over two minutes, or under a second with `--no-what-if`.
+
 ## How sure it is
+What's proved holds for every list that's accepted, and what's tested has only been tried on some.
+
+- **It's proved** that the timetable satisfies every dependency in every repetition, that no shorter
+  period works, and that each slack and what-if figure is exact. A network is called impossible
+  exactly when it is. Timetables on a grid, at a chosen period, for a day and with slots are proved
+  to work too.
+- **It's checked on every run** that a library has put the flights in order, or found a real circle.
+- **It's only tested** that the list and the options are read as you meant them, including which
+  names are the same flight, and that the report and the exit code say what was worked out.
+
+Nothing is proved about time or memory. The rest of this section has the details.
+
+### What's proved
 The proofs start once the list and the options have been read and handed on, and stop before the
-answer is put into words. Between those points, the following is **proved**.
+answer is put into words.
 
 The period:
 - The critical circuit is made of listed dependencies, and the exact period equals its ratio. If a
@@ -258,14 +303,15 @@ Getting an answer:
   for any list and options that are accepted. It refuses only a day with no chosen period and no
   circuit.
 
-One step is **checked on every run**, and not proved to succeed. A library puts the flights in order
-or finds a circle among them. If it reported a false circle, failed its own check on the graph, or
-was given more than 2^30 flights or dependencies, the program would stop before printing anything.
-Each timetable and critical circuit is checked again too, on a grid against the rounded minutes,
-though those checks are proved to pass.
-Nothing is proved about time or memory.
+### What's checked on every run
+One step isn't proved to succeed. A library puts the flights in order or finds a circle among them.
+If it reported a false circle, failed its own check on the graph, or was given more than 2^30
+flights or dependencies, the program would stop before printing anything. Each timetable and
+critical circuit is checked again too, on a grid against the rounded minutes, though those checks
+are proved to pass.
 
-These are **only tested**:
+### What's only tested
+Only tests cover these:
 - Reading the list's lines and the options, and refusing options that are given twice or don't go
   together. It's proved only that an accepted list keeps its limits.
 - That every option is handed on as it was given. The proofs wouldn't notice a lost `--slot`,
@@ -286,3 +332,5 @@ The tests use examples, a model that tries every circuit and every period on a g
 test/audit.py, which audits the built program's reports with exact fractions. The audit meets
 workable and impossible networks, those with no circuit, both kinds of change, every mix of grid,
 period, day and slots, and lists with comments, blank lines and declarations.
+
+To check it all again, run `stet prove --thorough` and then `stet test --thorough --scripts`.
