@@ -28,9 +28,9 @@ pub data Proposal {
 // This leaves room for added aircraft, rounding and a slot, and four times as much fits in an Int.
 const max_chain = 2 * max_total
 
-// A period's minutes are those of a chain and one more dependency, at most. This leaves room in an
-// Int to round the period up to a grid.
-pub const max_period_minutes = 2 * max_chain
+// A period's minutes are at most those of a chain and one more dependency, so twice `max_chain`.
+// That leaves room in an Int to round the period up to a grid.
+pub const max_period_minutes = 4 * max_total
 
 pub spec fn totals_fit(dependencies: [Dependency]) -> Bool {
   dependencies.sum(d => d.minutes) + max_slot <= max_chain
